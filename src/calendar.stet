@@ -1,0 +1,106 @@
+// Periods and fiscal cutoffs. Where a month end or a leap day leaves a choice, the later day wins.
+import time { Date }
+
+// Stands for every day after 9999-12-31, where the calendar ends. It never arrives.
+pub const beyond = 2_932_897
+
+// A count of days from 1970-01-01.
+pub type Day = Int where -719_528 <= it <= beyond
+
+pub type Unit = day | month | year
+pub data Period { count: u32, unit: Unit }
+
+// The last day of each fiscal year. February 29 means the last day of February.
+pub data YearEnd { month: time.Month, day: time.Day }
+
+pub fn day_text(day: Day) -> Text {
+  if day == beyond { "after 9999" } else { "{Date.from_day_number(day)}" }
+}
+
+fn day_or_beyond(date: Date?) -> Day {
+  if date is some(known) { known.day_number() } else { beyond }
+}
+
+pub fn is_month_end(date: Date) -> Bool { date.day == time.days_in_month(date.year, date.month) }
+
+spec fn month_index(date: Date) -> Int { date.year * 12 + date.month }
+
+// Returns none if the answer is past the end of the calendar.
+fn months_after(start: Date, months: Size) -> Date? {
+  claim (result is none) == (month_index(start) + months > 9999 * 12 + 12)
+
+  // It's the same day of the month, or the last if the start was, or else the 1st of the next.
+  claim if result is some(end) {
+    if month_index(end) == month_index(start) + months {
+      end.day >= start.day
+        and if is_month_end(start) { is_month_end(end) } else { end.day == start.day }
+    } else {
+      month_index(end) == month_index(start) + months + 1
+        and end.day == 1
+        and start.day > time.days_in_month(end.year, end.month - 1)
+    }
+  }
+
+  end = try start.plus_months(months)
+  if end.day < start.day { return Date.of(end.year, end.month + 1, 1) }
+  if is_month_end(start) { end.year_month().last_day() } else { end }
+}
+
+// Returns the last day of a period that's counted from `start`.
+pub fn Period.after(self, start: Day) -> Day {
+  claim result >= start
+
+  if start == beyond { return beyond }
+  date = Date.from_day_number(start)
+  match @unit {
+    :day => min(start + @count, beyond)
+    :month => day_or_beyond(months_after(date, @count))
+    :year => day_or_beyond(months_after(date, 12 * Int(@count)))
+  }
+}
+
+pub fn Period.text(self) -> Text { Int(@count).with_noun(@unit.name, "{@unit.name}s") }
+
+// Returns none if no year has such a day.
+pub fn YearEnd.of(month: time.Month, day: Int) -> YearEnd? {
+  leap_year = 2000
+  date = try Date.of(leap_year, month, day)
+  YearEnd { month, day: date.day }
+}
+
+spec fn ends_year(end: YearEnd, date: Date) -> Bool {
+  date.month == end.month and date.day == min(end.day, time.month_length(date.year, date.month))
+}
+
+fn YearEnd.on_or_after(self, date: Date) -> Date? {
+  // It's the first year end that isn't before the date.
+  claim if result is some(end) { ends_year(self, end) and end >= date }
+  claim every other: Date {
+    if ends_year(self, other) and other >= date { result is some(end) and end <= other }
+  }
+
+  has_passed = date.month > @month or date.month == @month and date.day > @day
+  first = try Date.of(if has_passed { date.year + 1 } else { date.year }, @month, 1)
+  first.with_day(@day)
+}
+
+// Moves a day to the end of its fiscal year.
+pub fn YearEnd.cutoff(self, day: Day) -> Day {
+  claim result >= day
+
+  if day == beyond { return beyond }
+  day_or_beyond(@on_or_after(Date.from_day_number(day)))
+}
+
+// A pending event's soonest day only gives a rule's soonest day because of these two lemmas.
+pub proof fn later_start_never_ends_sooner(period: Period, first: Day, second: Day) {
+  require first <= second
+
+  claim period.after(first) <= period.after(second)
+}
+
+pub proof fn later_day_is_never_cut_off_sooner(end: YearEnd, first: Day, second: Day) {
+  require first <= second
+
+  claim end.cutoff(first) <= end.cutoff(second)
+}
