@@ -1,0 +1,135 @@
+// What a rule means: the last day on which a record has to be kept.
+import ./calendar { Day, Period, YearEnd }
+
+pub type Clause =
+  | event(Text)
+  | after(Period, Clause)
+  | cutoff(YearEnd, Clause)
+  | later_of(Branches)
+  | earlier_of(Branches)
+
+pub type Branches = List<Clause> where it.size > 0
+
+// The date of each event that has one.
+pub type Dates = Map<Text, Day>
+
+// If it isn't settled, `day` is the soonest that the clause could come to.
+pub data Finding { day: Day, is_settled: Bool }
+
+// A date in the future is only a plan, which may be put off or brought forward.
+pub fn happened_on(event: Str, dates: Dates, today: Day) -> Day? {
+  day = try dates.get(event)
+  if day <= today { day } else { none }
+}
+
+// For claims: a way that things could turn out, with a day for every event. An event that never
+// happens is on `calendar.beyond`.
+pub data History { listed: Dates, all_others: Day }
+
+pub spec fn History.day_of(self, event: Text) -> Day { @listed.get(event) else @all_others }
+
+// What has happened stays as it is, and anything else may happen on any day from today, or never.
+pub spec fn could_follow(history: History, dates: Dates, today: Day) -> Bool {
+  every event: Text {
+    if dates.get(event) is some(day) and day <= today {
+      history.day_of(event) == day
+    } else {
+      history.day_of(event) >= today
+    }
+  }
+}
+
+// The history in which every pending event happens today.
+pub spec fn soonest_history(dates: Dates, today: Day) -> History {
+  claim could_follow(result, dates, today)
+  claim every event: Text {
+    result.day_of(event) == min(dates.get(event) else today, today)
+  }
+
+  History { listed: past_dates(dates, today), all_others: today }
+}
+
+fn past_dates(dates: Dates, today: Day) -> Dates {
+  var past = dates
+  past.retain((_, day) => day <= today)
+  past
+}
+
+// The day that a clause comes to once nothing is pending.
+pub spec fn day_in_hindsight(clause: Clause, history: History) -> Day {
+  match clause {
+    :event(name) => history.day_of(name)
+    :after(period, start) => period.after(day_in_hindsight(start, history))
+    :cutoff(year_end, start) => year_end.cutoff(day_in_hindsight(start, history))
+    :later_of(branches) =>
+      branches.map(branch => day_in_hindsight(branch, history)).max() else calendar.beyond
+    :earlier_of(branches) =>
+      branches.map(branch => day_in_hindsight(branch, history)).min() else calendar.beyond
+  }
+}
+
+// A later-of clause waits for all its branches, and an earlier-of clause is settled only when no
+// pending branch could come sooner than a settled one.
+pub spec fn should_be_settled(clause: Clause, dates: Dates, today: Day) -> Bool {
+  soonest = soonest_history(dates, today)
+  match clause {
+    :event(name) => dates.get(name) is some(day) and day <= today
+    :after(_, start) | :cutoff(_, start) => should_be_settled(start, dates, today)
+    :later_of(branches) => every branch in branches { should_be_settled(branch, dates, today) }
+    :earlier_of(branches) => any known in branches {
+      should_be_settled(known, dates, today) and every other in branches {
+        should_be_settled(other, dates, today)
+          or day_in_hindsight(other, soonest) >= day_in_hindsight(known, soonest)
+      }
+    }
+  }
+}
+
+pub fn Clause.assess(self, dates: Dates, today: Day) -> Finding {
+  // Whatever happens next, the clause can't come sooner.
+  claim every history: History {
+    if could_follow(history, dates, today) { day_in_hindsight(self, history) >= result.day }
+  }
+
+  // Whatever happens next, a settled day stays the same.
+  claim every history: History {
+    if result.is_settled and could_follow(history, dates, today) {
+      day_in_hindsight(self, history) == result.day
+    }
+  }
+
+  // The soonest day really could be the day.
+  claim result.day == day_in_hindsight(self, soonest_history(dates, today))
+
+  claim result.is_settled == should_be_settled(self, dates, today)
+
+  // A clause never waits once its time could have run out.
+  claim result.is_settled or result.day >= today
+
+  match self {
+    :event(name) => {
+      day = happened_on(name, dates, today) else return Finding { day: today, is_settled: false }
+      Finding { day, is_settled: true }
+    }
+    :after(period, start) => {
+      found = start.assess(dates, today)
+      Finding { ..found, day: period.after(found.day) }
+    }
+    :cutoff(year_end, start) => {
+      found = start.assess(dates, today)
+      Finding { ..found, day: year_end.cutoff(found.day) }
+    }
+    :later_of(branches) => later_of(branches.map(branch => branch.assess(dates, today)))
+    :earlier_of(branches) => earlier_of(branches.map(branch => branch.assess(dates, today)))
+  }
+}
+
+fn later_of(branches: [Finding]) -> Finding {
+  day = branches.map(branch => branch.day).max() else panic("a clause has a branch")
+  Finding { day, is_settled: branches.all(branch => branch.is_settled) }
+}
+
+fn earlier_of(branches: [Finding]) -> Finding {
+  day = branches.map(branch => branch.day).min() else panic("a clause has a branch")
+  Finding { day, is_settled: branches.any(branch => branch.is_settled and branch.day == day) }
+}
