@@ -17,6 +17,10 @@ pub fn day_text(day: Day) -> Text {
   if day == beyond { "after 9999" } else { "{Date.from_day_number(day)}" }
 }
 
+pub fn day_after(day: Day) -> Day {
+  if day == beyond { beyond } else { day + 1 }
+}
+
 fn day_or_beyond(date: Date?) -> Day {
   if date is some(known) { known.day_number() } else { beyond }
 }

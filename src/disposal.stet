@@ -1,0 +1,72 @@
+// Decides whether a record may be destroyed today.
+import ./calendar { Day }
+import ./clauses { Clause, Dates, History, could_follow, day_in_hindsight }
+
+pub data Hold { name: Text, lifted: Day? }
+
+// A disposal date is the first day on which the record may be destroyed.
+pub type Verdict =
+  | destroy(disposal_date: Day)
+  | keep(disposal_date: Day)
+  | waiting(soonest_disposal_date: Day)
+  | held
+
+// A hold still covers the day on which it's lifted.
+pub fn Hold.is_in_force(self, today: Day) -> Bool { @lifted is not some(lifted) or today <= lifted }
+
+// Whether `day` is the first that's past both the retention period and the holds.
+spec fn is_first_free_day(day: Day, last_kept: Day, holds: [Hold]) -> Bool {
+  (day > last_kept or day == calendar.beyond)
+    and (every hold in holds { hold.lifted is some(lifted) and day > lifted })
+    and (day <= last_kept + 1
+      or any hold in holds { hold.lifted is some(lifted) and day == lifted + 1 })
+}
+
+pub fn decide(clause: Clause, dates: Dates, holds: [Hold], today: Day) -> Verdict {
+  require today < calendar.beyond
+
+  // A record is cleared exactly when its holds were lifted before today, and its time has run out
+  // whatever happens next.
+  claim if result is :destroy(_) {
+    every hold in holds { hold.lifted is some(lifted) and lifted < today }
+  }
+
+  claim every history: History {
+    if result is :destroy(_) and could_follow(history, dates, today) {
+      day_in_hindsight(clause, history) < today
+    }
+  }
+
+  claim if result is not :destroy(_) and result is not :held {
+    any history: History {
+      could_follow(history, dates, today) and day_in_hindsight(clause, history) >= today
+    }
+  }
+
+  claim (result is :held)
+    == any hold in holds { hold.lifted is not some(lifted) or today <= lifted }
+
+  // No later event can make a disposal date wrong, or come before a waiting record's soonest date.
+  claim every history: History {
+    if could_follow(history, dates, today) {
+      match result {
+        :destroy(date) | :keep(date) =>
+          is_first_free_day(date, day_in_hindsight(clause, history), holds)
+        :waiting(soonest) => soonest <= day_in_hindsight(clause, history) + 1
+        :held => true
+      }
+    }
+  }
+
+  claim result is :held
+    or (result is :waiting(_)) == not clauses.should_be_settled(clause, dates, today)
+
+  if holds.any(hold => hold.is_in_force(today)) { return :held }
+
+  found = clause.assess(dates, today)
+  if not found.is_settled { return :waiting(calendar.day_after(found.day)) }
+
+  last_held = holds.filter_map(hold => hold.lifted).max()
+  date = calendar.day_after(if last_held is some(day) { max(day, found.day) } else { found.day })
+  if date <= today { :destroy(date) } else { :keep(date) }
+}
