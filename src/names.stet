@@ -1,0 +1,78 @@
+// The names of events, rules and holds, which match whatever their case and spacing.
+import unicode
+import ./problems { Problem }
+
+// Trims the text, and leaves one plain space between its words.
+pub fn tidy(text: Str) -> Text {
+  var tidied = "", is_after_space = false
+  for character in unicode.trim(text).chars {
+    if not character.is_space() {
+      if is_after_space { tidied.push(' ') }
+      tidied.push_char(character)
+    }
+
+    is_after_space = character.is_space()
+  }
+
+  tidied
+}
+
+pub fn key(name: Str) -> Text { unicode.name_key(tidy(name)) }
+
+type Entry<T> { name: Text, line: Int, value: T }
+
+// The declarations of one kind, such as "event".
+pub type Names<T> { kind: Text, by_key: Map<Text, Entry<T>> }
+
+pub fn declaring<T>(kind: Str) -> Names<T> { Names { kind, by_key: Map() } }
+
+pub fn Names.declare(edit self, name: Str, line: Int, take value: T) {
+  if name.is_empty() { fail Problem { line, message: "the {@kind} needs a name" } }
+  if @by_key.get(key(name)) is some(first) {
+    fail Problem { line, message: "the {@kind} \"{name}\" is already on line {first.line}" }
+  }
+
+  @by_key[key(name)] = Entry { name, line, value }
+}
+
+// `line` is where the name is used. A near miss is only ever suggested, and never accepted.
+pub fn Names.find(self, name: Str, line: Int) -> read T {
+  wanted = key(name)
+  if @by_key.get(wanted) is some(entry) { return entry.value }
+
+  hint = if closest(wanted, @by_key.keys()) is some(near) {
+    ". Did you mean \"{@by_key[near].name}\"?"
+  } else {
+    ""
+  }
+
+  fail Problem { line, message: "unknown {@kind} \"{name}\"{hint}" }
+}
+
+fn closest(typed: Str, known: [Text]) -> Text? {
+  letters = typed.char_list()
+  most_edits = max(letters.size / 3, 1)
+  best = try known.min_by(name => edit_distance(letters, name.char_list()))
+  if edit_distance(letters, best.char_list()) <= most_edits { best } else { none }
+}
+
+// Counts the letters that have to be added, dropped, changed, or swapped with a neighbor.
+fn edit_distance(a: [Char], b: [Char]) -> Int {
+  var two_back = List<Int>(), previous = List.filled_by(b.size + 1, j => Int(j))
+  for i, letter in a {
+    var row: List<Int> = [i + 1]
+    for j, other in b {
+      var edits = min(previous[j + 1], row[j]) + 1
+      edits = min(edits, previous[j] + if letter == other { 0 } else { 1 })
+      if i > 0 and j > 0 and letter == b[j - 1] and a[i - 1] == other {
+        edits = min(edits, two_back[j - 1] + 1)
+      }
+
+      row.push(edits)
+    }
+
+    two_back = replace(edit previous, row)
+  }
+
+  previous[b.size]
+}

@@ -1,0 +1,35 @@
+fn events() -> Names<Int> {
+  var names = declaring<Int>("event")
+  names.declare("Contract ends", 1, 10)
+  names.declare("audit", 2, 20)
+  names
+}
+
+test "case and spacing don't matter" {
+  expect events().find(each("contract ends", " CONTRACT \u{a0}\tends "), 9) == 10
+}
+
+test "a misspelling is refused, with the nearest name as a hint" {
+  typo = each("contract edns", "contract_ends", "contracts end")
+  expect events().find(typo, 9) fails Problem {
+    line: 9,
+    message: "unknown event \"{typo}\". Did you mean \"Contract ends\"?",
+  }
+
+  expect events().find("adiut", 9) fails Problem { line: 9, .. }
+  expect events().find("merger", 9) fails Problem { line: 9, message: `unknown event "merger"` }
+}
+
+test "a name can't be blank or declared twice" {
+  var names = events()
+  expect names.declare("AUDIT", 5, 0) fails Problem {
+    line: 5,
+    message: `the event "AUDIT" is already on line 2`,
+  }
+
+  expect names.declare("", 5, 0) fails Problem { line: 5, message: "the event needs a name" }
+}
+
+expect edit_distance("kitten".char_list(), "sitting".char_list()) == 3
+expect edit_distance("audit".char_list(), "adutt".char_list()) == 2
+expect edit_distance([], "ab".char_list()) == 2

@@ -1,0 +1,12 @@
+// Mistakes in the user's files.
+
+pub data Problem { line: Int, message: Text }
+
+// All that were found in one file, in order of their lines.
+pub data Problems { all: List<Problem> }
+
+pub fn fail_if_any(problems: [Problem]) {
+  if not problems.is_empty() {
+    fail Problems { all: problems.sorted_by(problem => problem.line) }
+  }
+}
