@@ -1,0 +1,98 @@
+// Splits a rules file into statements, and reads a statement's words one at a time.
+import ./names
+import ./problems { Problem }
+
+// A word, a comma or a parenthesis.
+data Token { text: Text, line: Int }
+
+pub type Words { tokens: List<Token> = [], at: Size = 0, last_line: Int }
+
+// The heading is a statement's first line as far as a colon. The body is the rest of that line, and
+// the indented lines below it.
+pub data Statement { line: Int, heading: Text, body: Words }
+
+pub fn split(source: Str) -> List<Statement> {
+  // A lone CR ends a line too, since an editor shows it that way and a comment would swallow it.
+  text = source.trim_prefix("\u{feff}").replace("\r\n", "\n").replace("\r", "\n")
+  var statements = List<Statement>()
+  for index, whole_line in text.lines() {
+    line = index + 1
+    (code, _) = whole_line.cut('#')
+    content = names.tidy(code)
+    if content.is_empty() { continue }
+
+    continues = code.chars.first() is some(first) and (first.is_space() or first == ')')
+    if continues and not statements.is_empty() {
+      statements[statements.size - 1].body.add_line(content, line)
+    } else {
+      (heading, rest) = content.cut(':')
+      statements.push(Statement {
+        line,
+        heading: heading.trim(),
+        body: Words.new(rest else "", line),
+      })
+    }
+  }
+
+  statements
+}
+
+pub fn Words.new(text: Str, line: Int) -> Words {
+  var words = Words { last_line: line }
+  words.add_line(text, line)
+  words
+}
+
+fn Words.add_line(edit self, text: Str, line: Int) {
+  spaced = text.replace("(", " ( ").replace(")", " ) ").replace(",", " , ")
+  for word in spaced.words() { @tokens.push(Token { text: word, line }) }
+  @last_line = line
+}
+
+pub fn Words.drop_full_stop(edit self) {
+  last = @tokens.pop() else return
+  text = last.text.trim_suffix(".")
+  if not text.is_empty() { @tokens.push(Token { text, line: last.line }) }
+}
+
+pub fn Words.is_at_end(self) -> Bool { @at >= @tokens.size }
+
+// The line of the next word.
+pub fn Words.line(self) -> Int { @tokens.get(@at)?.line else @last_line }
+
+pub fn Words.is_next(self, word: Str) -> Bool {
+  @tokens.get(@at) is some(token) and token.text.equals_no_case_ascii(word)
+}
+
+pub fn Words.next(edit self) -> Text? {
+  token = try @tokens.get(@at)
+  @at += 1
+  token.text
+}
+
+pub fn Words.eat(edit self, word: Str) -> Bool {
+  if not @is_next(word) { return false }
+  @at += 1
+  true
+}
+
+// Reads each word of the phrase, or fails at the first that's missing.
+pub fn Words.expect_phrase(edit self, phrase: Str) {
+  for word in phrase.words() {
+    if not @eat(word) { fail @expected("\"{phrase}\"") }
+  }
+}
+
+pub fn Words.expect_end(self) {
+  if not @is_at_end() { fail @expected("the end of the statement") }
+}
+
+pub fn Words.expected(self, what: Str) -> Problem {
+  found = if @tokens.get(@at) is some(token) {
+    "found \"{token.text}\""
+  } else {
+    "the statement ends here"
+  }
+
+  Problem { line: @line(), message: "expected {what}, but {found}" }
+}

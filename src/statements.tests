@@ -1,0 +1,34 @@
+// Shows each statement as "line heading: word@line ...".
+fn outline(source: Str) -> List<Text> {
+  split(source).map(statement => {
+    words = statement.body.tokens.map(token => " {token.text}@{token.line}").join("")
+    "{statement.line} {statement.heading}:{words}"
+  })
+}
+
+test "a statement goes on over indented lines, past comments and blank lines" {
+  lines: List<Text> = [
+    "event  audit # why",
+    "rule Tax, state: keep (a,",
+    "",
+    "# note",
+    "\tb",
+    ")",
+    "hold",
+  ]
+  source = each("", "\u{feff}") + lines.join(each("\n", "\r\n", "\r"))
+  expect outline(source)
+    == ["1 event audit:", "2 rule Tax, state: keep@2 (@2 a@2 ,@2 b@5 )@6", "7 hold:"]
+}
+
+test "a missing word is reported on the line where it should be" {
+  var body = copy split("rule a:\n  KEEP\n  til\n")[0].body
+  expect body.expect_phrase("keep until") fails Problem {
+    line: 3,
+    message: `expected "keep until", but found "til"`,
+  }
+
+  expect body.next() == "til"
+  expect body.expected("more")
+    == Problem { line: 3, message: "expected more, but the statement ends here" }
+}
