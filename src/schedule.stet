@@ -1,0 +1,139 @@
+// Reads a rules file, whose statements may come in any order.
+import time
+import ./calendar { YearEnd }
+import ./clauses { Clause }
+import ./disposal { Hold }
+import ./grammar
+import ./names { Names }
+import ./problems { Problem }
+import ./statements { Statement, Words }
+
+pub data Rule { name: Text, clause: Clause }
+
+pub data Schedule {
+  events: Names<Text> = names.declaring<Text>("event"),
+  holds: Names<Hold> = names.declaring<Hold>("hold"),
+  rules: Names<Frozen<Rule>> = names.declaring<Frozen<Rule>>("rule"),
+  year_end: YearEnd? = none,
+}
+
+// The columns of the records file that aren't events.
+pub type FixedColumn = record | rule | holds
+
+type Keyword = fiscal | event | hold | rule
+
+pub fn parse(source: Str) -> Schedule {
+  var schedule = Schedule {}, found = List<Problem>()
+  all = statements.split(source)
+  for statement in all {
+    schedule.add_declaration(statement) catch problem { found.push(problem) }
+  }
+
+  // After a bad declaration, the rules that use it would be blamed for it too.
+  problems.fail_if_any(found)
+
+  vocabulary = grammar.Vocabulary { events: schedule.events, year_end: schedule.year_end }
+  for statement in all {
+    (some(:rule), name) = split_heading(statement) else continue
+    schedule.add_rule(name, statement, vocabulary) catch problem { found.push(problem) }
+  }
+
+  problems.fail_if_any(found)
+  schedule
+}
+
+fn split_heading(statement: Statement) -> (Keyword?, Str) {
+  (first_word, rest) = statement.heading.cut(' ')
+  (Keyword.from_name(first_word.lower_ascii()), rest else "")
+}
+
+fn Schedule.add_declaration(edit self, statement: Statement) {
+  (some(keyword), name) = split_heading(statement) else fail Problem {
+    line: statement.line,
+    message: `expected "event", "rule", "hold" or "fiscal year ends". To continue a rule, indent the line`,
+  }
+
+  match keyword {
+    :fiscal => @set_year_end(statement)
+    :event => @add_event(name, statement)
+    :hold => @add_hold(name, statement)
+    :rule => {}  // It's read once all the events are known.
+  }
+}
+
+fn Schedule.set_year_end(edit self, statement: Statement) {
+  line = statement.line
+  if @year_end is not none {
+    fail Problem { line, message: "the fiscal year is already defined" }
+  }
+
+  var words = Words.new(statement.heading, line)
+  words.expect_phrase("fiscal year ends")
+  first = words.next() else ""
+  second = words.next() else ""
+  @year_end = year_end_of(first, second) else year_end_of(second, first)
+  if @year_end is none {
+    fail Problem { line, message: `expected a day of the year, such as "June 30"` }
+  }
+
+  words.expect_end()
+  statement.body.expect_end()
+}
+
+fn year_end_of(month_name: Str, day: Str) -> YearEnd? {
+  index = try time.month_names.find_where(name => name.equals_no_case_ascii(month_name))
+  YearEnd.of(index + 1, try day.to_int())
+}
+
+fn Schedule.add_event(edit self, name: Str, statement: Statement) {
+  line = statement.line
+  if FixedColumn.from_name(names.key(name)) is not none {
+    fail Problem {
+      line,
+      message: "\"{name}\" is a column of the records file, so it can't be an event",
+    }
+  }
+
+  if not grammar.can_name_event(name) {
+    fail Problem {
+      line,
+      message: `an event's name can't start with "the", end with a full stop, or contain a comma, a parenthesis, "and", "after", "cutoff", "earlier" or "later"`,
+    }
+  }
+
+  statement.body.expect_end()
+  @events.declare(name, line, name)
+}
+
+fn Schedule.add_hold(edit self, name: Str, statement: Statement) {
+  if name.contains(";") {
+    fail Problem {
+      line: statement.line,
+      message: "a hold's name can't contain a semicolon, which separates a record's holds",
+    }
+  }
+
+  @holds.declare(name, statement.line, Hold { name, lifted: read_lifting(statement.body) })
+}
+
+fn read_lifting(take words: Words) -> calendar.Day? {
+  if words.is_at_end() { return none }
+
+  words.expect_phrase("lifted")
+  not_a_date = words.expected("a date such as 2026-09-30")
+  date = time.Date.parse(words.next() else "") else fail not_a_date
+  words.expect_end()
+  date.day_number()
+}
+
+fn Schedule.add_rule(edit self, name: Str, statement: Statement, vocabulary: grammar.Vocabulary) {
+  if statement.body.is_at_end() {
+    fail Problem {
+      line: statement.line,
+      message: `expected "rule NAME: keep until ...", with a colon after the name`,
+    }
+  }
+
+  clause = grammar.read_rule(statement.body, vocabulary)
+  @rules.declare(name, statement.line, Frozen.of(Rule { name, clause }))
+}

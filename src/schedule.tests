@@ -1,0 +1,70 @@
+import ./dates { day }
+
+fn errors(source: Str) -> List<Text> {
+  _ = parse(source) catch e {
+    return e.all.map(problem => "{problem.line}: {problem.message}")
+  }
+
+  []
+}
+
+test "statements come in any order" {
+  schedule = parse("""
+    rule Tax returns: keep until the cutoff of filed
+    hold Smith v. Acme, Inc.
+    hold Audit (2024): lifted 2025-03-01
+    event Filed
+    fiscal year ends {each("April 5", "5 april")}
+    """)
+  expect schedule.rules.find("tax returns", 1).clause
+    == :cutoff(YearEnd { month: 4, day: 5 }, :event("Filed"))
+  expect schedule.holds.find("Smith v. Acme, Inc.", 1).lifted is none
+  expect schedule.holds.find("Audit (2024)", 1).lifted == day("2025-03-01")
+}
+
+test "each bad rule is reported" {
+  expect errors(
+    "event audit\nrule a: keep until audti\nrule b: keep until audit\nrule B: keep until audit\nrule c keep until audit"
+  )
+    == [
+      `2: unknown event "audti". Did you mean "audit"?`,
+      `4: the rule "B" is already on line 3`,
+      `5: expected "rule NAME: keep until ...", with a colon after the name`,
+    ]
+}
+
+test "a branch that isn't indented is never dropped" {
+  expect errors("event a\nrule r: keep until later of a and a\nand 9 years after a") == [
+    `3: expected "event", "rule", "hold" or "fiscal year ends". To continue a rule, indent the line`,
+  ]
+}
+
+test "there's one fiscal year, which ends on a real day" {
+  expect errors("fiscal year ends {each("June 31", "Juin 30", "June", "6 30", "")}")
+    == [`1: expected a day of the year, such as "June 30"`]
+  expect errors("fiscal year ends June 30 2025")
+    == [`1: expected the end of the statement, but found "2025"`]
+  expect errors("fiscal year starts July 1")
+    == [`1: expected "fiscal year ends", but found "starts"`]
+  expect errors("fiscal year ends May 1\nfiscal year ends May 2")
+    == ["2: the fiscal year is already defined"]
+}
+
+test "a hold is only lifted by a clear statement" {
+  expect errors("hold a: lifted 2025-02-30")
+    == [`1: expected a date such as 2026-09-30, but found "2025-02-30"`]
+  expect errors("hold a: lifted")
+    == ["1: expected a date such as 2026-09-30, but the statement ends here"]
+  expect errors("hold a: placed 2025-01-01") == [`1: expected "lifted", but found "placed"`]
+  expect errors("hold a: lifted 2025-01-01 if settled")
+    == [`1: expected the end of the statement, but found "if"`]
+  expect errors("hold a\nhold A: lifted 2025-01-01") == [`2: the hold "A" is already on line 1`]
+}
+
+test "a name that couldn't be used is refused" {
+  expect errors("event Holds")
+    == [`1: "Holds" is a column of the records file, so it can't be an event`]
+  expect errors("event a, b")[0].starts_with("1: an event's name can't")
+  expect errors("hold a; b")[0].starts_with("1: a hold's name can't")
+  expect errors("event a\n  event b") == [`2: expected the end of the statement, but found "event"`]
+}
