@@ -35,6 +35,8 @@ pub fn Names.declare(edit self, name: Str, line: Int, take value: T) {
   @by_key[key(name)] = Entry { name, line, value }
 }
 
+pub fn Names.is_empty(self) -> Bool { @by_key.is_empty() }
+
 // `line` is where the name is used. A near miss is only ever suggested, and never accepted.
 pub fn Names.find(self, name: Str, line: Int) -> read T {
   wanted = key(name)

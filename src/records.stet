@@ -1,0 +1,131 @@
+// Reads the records file, which is CSV with a header.
+import csv
+import time
+import ./calendar
+import ./clauses { Dates }
+import ./disposal { Hold }
+import ./names
+import ./problems { Problem }
+import ./schedule { FixedColumn, Rule, Schedule }
+
+pub data Record { id: Text, rule: Frozen<Rule>, dates: Dates, holds: List<Hold> }
+
+type Column = fixed(FixedColumn) | event(Text) | comment | unnamed
+
+pub fn parse(source: Str, policy: Schedule) -> List<Record> {
+  var found = List<Problem>()
+  records = read_rows(source, policy, edit found) catch e {
+    found.push(Problem { line: e.line, message: "{e.kind.message()}" })
+    []
+  }
+
+  problems.fail_if_any(found)
+  records
+}
+
+fn read_rows(source: Str, policy: Schedule, edit found: List<Problem>) -> List<Record> {
+  var reader = csv.reader(source, ','), records = List<Record>()
+  header = if reader.next() { reader.row } else { [] }
+  columns = read_header(header, reader.line, policy, edit found)
+  if not found.is_empty() { return records }
+
+  // If a record had two rows, one could clear it while the other had it on hold.
+  var ids = names.declaring<Bool>("record")
+  while reader.next() {
+    if reader.row.all(cell => cell.is_blank()) { continue }
+    record = read_record(reader.row, reader.line, columns, policy) catch problem {
+      found.push(problem)
+      continue
+    }
+
+    ids.declare(record.id, reader.line, true) catch problem { found.push(problem) }
+    records.push(record)
+  }
+
+  records
+}
+
+fn read_header(
+  header: [Text],
+  line: Int,
+  policy: Schedule,
+  edit found: List<Problem>,
+) -> List<Column> {
+  var columns = List<Column>()
+  for title in header {
+    column = column_of(names.tidy(title), line, policy) catch problem {
+      found.push(problem)
+      continue
+    }
+
+    if column is :fixed(_) | :event(_) and columns.has(column) {
+      found.push(Problem { line, message: "there are two columns for \"{names.tidy(title)}\"" })
+    }
+
+    columns.push(column)
+  }
+
+  for needed in FixedColumn.all {
+    if needed == :holds and policy.holds.is_empty() { continue }
+    if not columns.has(:fixed(needed)) {
+      found.push(Problem { line, message: "the header needs a column called \"{needed.name}\"" })
+    }
+  }
+
+  columns
+}
+
+fn column_of(title: Str, line: Int, policy: Schedule) -> Column {
+  if title.is_empty() { return :unnamed }
+  if title.starts_with("#") { return :comment }
+  if FixedColumn.from_name(names.key(title)) is some(fixed) { return :fixed(fixed) }
+  :event(policy.events.find(title, line))
+}
+
+fn read_record(row: [Text], line: Int, columns: [Column], policy: Schedule) -> Record {
+  if row.size != columns.size {
+    fail Problem {
+      line,
+      message: "the header has {columns.size} cells, but this row has {row.size}",
+    }
+  }
+
+  var id = "", rule: Frozen<Rule>? = none, dates = Map<Text, calendar.Day>(), holds = List<Hold>()
+  for index, column in columns {
+    cell = names.tidy(row[index])
+    if cell.is_empty() { continue }
+    match column {
+      :fixed(:record) => id = cell
+      :fixed(:rule) => rule = policy.rules.find(cell, line)
+      :fixed(:holds) => holds = read_holds(cell, line, policy)
+      :event(event) => dates[event] = read_date(cell, line, event)
+      :comment => {}
+      :unnamed => fail Problem { line, message: "\"{cell}\" is in a column that has no name" }
+    }
+  }
+
+  Record {
+    id,
+    rule: rule else fail Problem { line, message: "the record needs a rule" },
+    dates,
+    holds,
+  }
+}
+
+fn read_holds(cell: Str, line: Int, policy: Schedule) -> List<Hold> {
+  var holds = List<Hold>()
+  for name in cell.split(';') {
+    if not name.is_blank() { holds.push_unique(policy.holds.find(name.trim(), line)) }
+  }
+
+  holds
+}
+
+fn read_date(cell: Str, line: Int, event: Str) -> calendar.Day {
+  date = time.Date.parse(cell) else fail Problem {
+    line,
+    message: "expected a date such as 2026-09-30 or a blank for \"{event}\", but found \"{cell}\"",
+  }
+
+  date.day_number()
+}

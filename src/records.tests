@@ -1,0 +1,63 @@
+import ./dates { day }
+
+const rules = "event audit\nevent closed\nrule Files: keep until closed\n"
+const rules_with_holds = rules + "hold Acme, Inc.\nhold Tax: lifted 2020-01-01\n"
+
+fn errors(source: Str) -> List<Text> {
+  policy = schedule.parse(rules_with_holds) catch _ { panic("the rules are valid") }
+  _ = parse(source, policy) catch e {
+    return e.all.map(problem => "{problem.line}: {problem.message}")
+  }
+
+  []
+}
+
+test "a spreadsheet's export is read" {
+  source = "\u{feff}Closed,Record, rule ,# box,Holds,audit,\r\n"
+    + "2020-02-29 ,A-1,files,\"12, top\",\"tax; acme, inc.;\",,\r\n,,,,,,\r\n\r\n,A-2,Files,,,,\r\n"
+  [first, second] = parse(source, schedule.parse(rules_with_holds)) else panic("there are two")
+  expect (first.id, first.rule.name, second.id) == ("A-1", "Files", "A-2")
+  expect first.dates == Map.of_pairs([("closed", day("2020-02-29"))])
+  expect first.holds.map(hold => hold.name) == ["Tax", "Acme, Inc."]
+  expect second.dates.is_empty() and second.holds.is_empty()
+}
+
+test "a misspelled or repeated column is an error on the header's line" {
+  expect errors("\nrecord,rule,holds,clsoed\nA,Files,,")
+    == [`2: unknown event "clsoed". Did you mean "closed"?`]
+  expect errors("record,rule,holds,audit,Audit") == [`1: there are two columns for "Audit"`]
+  expect errors("record,rule,holds,holds") == [`1: there are two columns for "holds"`]
+}
+
+test "the holds column can only be left out if the schedule has no holds" {
+  expect errors("record,rule") == [`1: the header needs a column called "holds"`]
+  expect parse("record,rule\nA,Files", schedule.parse(rules)).size == 1
+  expect errors("").size == 3
+}
+
+test "each bad row is reported" {
+  expect errors("""
+    record,rule,closed,holds,
+    A,Files,2021-02-29,,
+    B,Filse,,,
+    C,Files,,Acme Inc.,
+    D,Files,2020-01-01
+    E,Files,,,Tax
+    ,Files,,,
+    F,,,,
+    G,Files,,Tax,
+    g,Files,,,
+    H,"Files,,,
+    """)
+    == [
+      `2: expected a date such as 2026-09-30 or a blank for "closed", but found "2021-02-29"`,
+      `3: unknown rule "Filse". Did you mean "Files"?`,
+      `4: unknown hold "Acme Inc.". Did you mean "Acme, Inc."?`,
+      "5: the header has 5 cells, but this row has 3",
+      `6: "Tax" is in a column that has no name`,
+      "7: the record needs a name",
+      "8: the record needs a rule",
+      `10: the record "g" is already on line 9`,
+      "11: a quote isn't closed",
+    ]
+}
