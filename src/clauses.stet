@@ -133,3 +133,50 @@ fn earlier_of(branches: [Finding]) -> Finding {
   day = branches.map(branch => branch.day).min() else panic("a clause has a branch")
   Finding { day, is_settled: branches.any(branch => branch.is_settled and branch.day == day) }
 }
+
+pub fn first_settled_day(branches: [Finding]) -> Day? {
+  claim (result is none) == every branch in branches { not branch.is_settled }
+  claim if result is some(day) {
+    (any branch in branches { branch.is_settled and branch.day == day })
+      and every branch in branches { not branch.is_settled or branch.day >= day }
+  }
+
+  branches.filter(branch => branch.is_settled).map(branch => branch.day).min()
+}
+
+// Whether an earlier-of clause has to wait for this branch.
+pub fn Finding.could_come_first(self, first_settled: Day?) -> Bool {
+  not @is_settled and (first_settled is not some(day) or @day < day)
+}
+
+// Lists the events that keep the clause from being settled. One may be listed more than once.
+pub fn Clause.awaited_events(self, dates: Dates, today: Day) -> List<Text> {
+  claim result.is_empty() == should_be_settled(self, dates, today)
+  claim every event in result { dates.get(event) is not some(day) or day > today }
+
+  match self {
+    :event(name) => if happened_on(name, dates, today) is none { [name] } else { [] }
+    :after(_, start) | :cutoff(_, start) => start.awaited_events(dates, today)
+    :later_of(branches) => branches.flat_map(branch => branch.awaited_events(dates, today))
+    :earlier_of(branches) => {
+      findings = branches.map(branch => branch.assess(dates, today))
+      first_settled = first_settled_day(findings)
+      var events = List<Text>()
+      for index, branch in branches {
+        invariant events.is_empty()
+          == every done in 0..index { not findings[done].could_come_first(first_settled) }
+
+        if findings[index].could_come_first(first_settled) {
+          events.append(branch.awaited_events(dates, today))
+        }
+      }
+
+      prove every i in 0..branches.size {
+        findings[i].is_settled == should_be_settled(branches[i], dates, today)
+          and findings[i].day == day_in_hindsight(branches[i], soonest_history(dates, today))
+      }
+
+      events
+    }
+  }
+}

@@ -4,8 +4,16 @@ fn years_after(count: u32, event: Str) -> Clause {
   :after(Period { count, unit: :year }, :event(event))
 }
 
+fn dates_of(dates: [(Str, Str)]) -> Dates {
+  Map.of(dates, ((event, date)) => (Text(event), day(date)))
+}
+
 fn assess(clause: Clause, dates: [(Str, Str)]) -> Finding {
-  clause.assess(Map.of(dates, ((event, date)) => (Text(event), day(date))), day("2027-01-06"))
+  clause.assess(dates_of(dates), day("2027-01-06"))
+}
+
+fn awaited(clause: Clause, dates: [(Str, Str)]) -> Text {
+  clause.awaited_events(dates_of(dates), day("2027-01-06")).join(" ")
 }
 
 fn settled(date: Str) -> Finding { Finding { day: day(date), is_settled: true } }
@@ -44,4 +52,12 @@ test "a pending event is cut off at the end of this fiscal year at the soonest" 
   clause = Clause.cutoff(YearEnd { month: 6, day: 30 }, :event("end"))
   expect assess(clause, []) == no_sooner_than("2027-06-30")
   expect assess(clause, [("end", "2026-07-01")]) == settled("2027-06-30")
+}
+
+test "an event that couldn't come soon enough to matter isn't awaited" {
+  branches: List<Clause> = [years_after(7, "end"), years_after(2, "audit"), years_after(9, "sale")]
+  expect awaited(:earlier_of(branches), []) == "end audit sale"
+  expect awaited(:earlier_of(branches), [("end", "2025-01-01")]) == "audit"
+  expect awaited(:earlier_of(branches), [("end", "2020-01-01")]) == ""
+  expect awaited(:later_of(branches), [("end", "2025-01-01")]) == "audit sale"
 }
