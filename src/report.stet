@@ -1,0 +1,44 @@
+// Puts verdicts into words.
+import printf
+import ./calendar { Day, day_text }
+import ./disposal { Verdict }
+import ./records { Record }
+
+pub fn headline(record: Record, verdict: Verdict, today: Day) -> Text {
+  outcome = match verdict {
+    :destroy(date) => "DESTROY. Disposal date: {day_text(date)}."
+    :keep(date) => "KEEP. Disposal date: {day_text(date)}."
+    :waiting(soonest) => {
+      events = Set.of(record.rule.clause.awaited_events(record.dates, today)).keys()
+      "WAITING for {quoted(events)}. Soonest disposal date: {day_text(soonest)}."
+    }
+    :held => {
+      holds = record.holds.filter(hold => hold.is_in_force(today)).map(hold => hold.name)
+      "ON HOLD. Waiting for {quoted(holds)} to be lifted."
+    }
+  }
+
+  as_line("{record.id}: {outcome}")
+}
+
+fn quoted(names: [Text]) -> Text { names.map(name => "\"{name}\"").join(", ") }
+
+// A name mustn't be able to move the cursor and overwrite a verdict.
+fn as_line(text: Str) -> Text { "{printf.replace_control_chars(text)}\n" }
+
+pub type Tally { destroy: Int = 0, keep: Int = 0, waiting: Int = 0, held: Int = 0 }
+
+pub fn Tally.new() -> Tally { Tally {} }
+
+pub fn Tally.add(edit self, verdict: Verdict) {
+  match verdict {
+    :destroy(_) => @destroy += 1
+    :keep(_) => @keep += 1
+    :waiting(_) => @waiting += 1
+    :held => @held += 1
+  }
+}
+
+pub fn Tally.summary(self, today: Day) -> Text {
+  "As of {day_text(today)}: {@destroy} to destroy, {@keep} to keep, {@waiting} waiting, {@held} on hold.\n"
+}
