@@ -17,6 +17,7 @@ data Options {
   rules: cli.File,    // the retention schedule
   records: cli.File,  // a CSV file of records and their event dates
   today: time.Date?,  // as YYYY-MM-DD, in place of this computer's date
+  brief: Bool,        // print one line for each record, without the reasoning
 }
 
 Options is cli.Cli {
@@ -32,13 +33,14 @@ fn parse_file<T: Owned>(file: cli.File, parse: fn(Str) -> T fails Problems) -> T
 
 fn local_date() -> time.Date { zone.local(system.time_zone()).to_local(Clock.now()).date }
 
-fn print_report(all: [Record], today: Day) {
+fn print_report(all: [Record], today: Day, is_brief: Bool) {
   io.with_stdout(add => {
     var tally = report.Tally.new()
     for record in all {
       verdict = disposal.decide(record.rule.clause, record.dates, record.holds, today)
       tally.add(verdict)
       add(report.headline(record, verdict, today))
+      if not is_brief { add(report.details(record, today)) }
     }
 
     add(tally.summary(today))
@@ -59,7 +61,7 @@ fn run(options: Options) {
   today = (options.today else local_date()).day_number()
   policy = parse_file(options.rules, schedule.parse)
   all = parse_file(options.records, source => records.parse(source, policy))
-  print_report(all, today)
+  print_report(all, today, options.brief)
 }
 
 fn main() -> u8 {

@@ -42,7 +42,27 @@ test "each record gets a verdict" with scenarios {
 
     """
   with_tool(() => {
-    expect run_command("rules records --today 2027-01-06") == CommandResult { stdout: expected }
+    expect run_command("rules records --today 2027-01-06 --brief")
+      == CommandResult { stdout: expected }
+  })
+}
+
+test "the reasoning comes below the verdict" with scenarios {
+  expected = """
+    C-5: DESTROY. Disposal date: 2026-04-01.
+      Rule "Contracts" keeps it through:
+      2022-05-01           the later of
+      2022-03-01             7 years after
+      2015-03-01               contract ends
+      2022-05-01             2 years after  <- decides
+      2020-05-01               audit
+      Hold "Tax" was lifted on 2026-03-31.
+
+    As of 2027-01-06: 2 to destroy, 1 to keep, 1 waiting, 1 on hold.
+
+    """
+  with_tool(() => {
+    expect run_command("rules records --today 2027-01-06").stdout.ends_with(expected)
   })
 }
 

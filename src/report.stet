@@ -2,6 +2,7 @@
 import printf
 import ./calendar { Day, day_text }
 import ./disposal { Verdict }
+import ./reasoning
 import ./records { Record }
 
 pub fn headline(record: Record, verdict: Verdict, today: Day) -> Text {
@@ -19,6 +20,11 @@ pub fn headline(record: Record, verdict: Verdict, today: Day) -> Text {
   }
 
   as_line("{record.id}: {outcome}")
+}
+
+// What goes below a headline, with a blank line after it.
+pub fn details(record: Record, today: Day) -> Text {
+  reasoning.lines(record, today).map(line => as_line("  {line}")).join("") + "\n"
 }
 
 fn quoted(names: [Text]) -> Text { names.map(name => "\"{name}\"").join(", ") }

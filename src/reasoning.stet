@@ -1,0 +1,87 @@
+// Shows how a record's rule was worked out, with a line for each clause and each hold.
+import time
+import ./calendar { Day, Period, day_text }
+import ./clauses { Clause, Dates, Finding }
+import ./records { Record }
+
+const date_width = "2027-01-06 or later".size
+
+type Explainer { dates: read Dates, today: Day, lines: List<Text> }
+
+pub fn lines(record: Record, today: Day) -> List<Text> {
+  var explainer = Explainer {
+    dates: record.dates,
+    today,
+    lines: ["Rule \"{record.rule.name}\" keeps it through:"],
+  }
+
+  explainer.explain(record.rule.clause, 0, "")
+
+  for hold in record.holds {
+    state = match hold.lifted {
+      none => "hasn't been lifted"
+      some(day) if hold.is_in_force(today) => "is in force through {day_text(day)}"
+      some(day) => "was lifted on {day_text(day)}"
+    }
+
+    explainer.lines.push("Hold \"{hold.name}\" {state}.")
+  }
+
+  explainer.lines
+}
+
+// `role` says what this clause does for the one that it's a branch of.
+fn Explainer.explain(edit self, clause: Clause, depth: Size, role: Str) {
+  found = @assess(clause)
+  date = day_text(found.day) + if found.is_settled { "" } else { " or later" }
+  @lines.push("{date.pad_end(date_width)}  {"  ".repeat(depth)}{@describe(clause, found)}{role}")
+
+  match clause {
+    :event(_) => {}
+    :after(_, start) | :cutoff(_, start) => @explain(start, depth + 1, "")
+    :later_of(branches) => for branch in branches {
+      @explain(branch, depth + 1, role_in_later_of(@assess(branch), found))
+    }
+    :earlier_of(branches) => {
+      first_settled = clauses.first_settled_day(branches.map(branch => @assess(branch)))
+      for branch in branches {
+        @explain(branch, depth + 1, role_in_earlier_of(@assess(branch), found, first_settled))
+      }
+    }
+  }
+}
+
+fn Explainer.assess(self, clause: Clause) -> Finding { clause.assess(@dates, @today) }
+
+fn Explainer.describe(self, clause: Clause, found: Finding) -> Text {
+  match clause {
+    :event(name) if found.is_settled => name
+    :event(name) => match @dates.get(name) {
+      some(day) => "{name} (hasn't happened, expected {day_text(day)})"
+      none => "{name} (hasn't happened)"
+    }
+    :after(period, start) if was_moved(period, @assess(start).day, found.day) =>
+      "{period.text()} (rounded up at a month's end) after"
+    :after(period, _) => "{period.text()} after"
+    :cutoff(_, _) => "the fiscal cutoff of"
+    :later_of(_) => "the later of"
+    :earlier_of(_) => "the earlier of"
+  }
+}
+
+// Whether a period of months or years ended on another day of the month than it started on.
+fn was_moved(period: Period, start: Day, end: Day) -> Bool {
+  period.unit != :day
+    and end != calendar.beyond
+    and time.Date.from_day_number(start).day != time.Date.from_day_number(end).day
+}
+
+fn role_in_later_of(branch: Finding, whole: Finding) -> Text {
+  if whole.is_settled and branch == whole { "  <- decides" } else { "" }
+}
+
+fn role_in_earlier_of(branch: Finding, whole: Finding, first_settled: Day?) -> Text {
+  if branch.could_come_first(first_settled) { return "  <- could come first" }
+  if not branch.is_settled { return "  <- can't come sooner" }
+  if branch == whole { "  <- decides" } else { "" }
+}
