@@ -1,5 +1,6 @@
 // These tests run the real main on a simulated machine.
 import server/scenarios { CommandResult, run_command, start_command, write_file }
+import ./model
 
 const rules = """
   fiscal year ends June 30
@@ -115,4 +116,65 @@ test "a reader that goes away ends the tool with 141" with scenarios {
     process.close_output()
     expect process.wait_for_exit(1m) == 141
   })
+}
+
+fn expect_to_match_model(rule: model.Rule, case: model.Case) {
+  var source = "fiscal year ends {case.fiscal_year.text}\nrule R: keep until {rule.text()}\n"
+  for event in model.Event.all { source += "event {event.name}\n" }
+
+  var holds = ""
+  for index, hold in case.holds {
+    if hold is not :absent { holds += "H{index};" }
+    if hold is :open { source += "hold H{index}\n" }
+    if hold is :lifted(when) { source += "hold H{index}: lifted {model.text(when.date)}\n" }
+  }
+
+  dates = case.events.map(event => event.map(when => model.text(when.date)) else "").join(",")
+  with_tool(() => {
+    write_file("rules", source)
+    write_file("records", "record,rule,opened,closed,audit,holds\nA,R,{dates},{holds}\n")
+    output = run_command("rules records --today {model.text(case.today.date)}").stdout
+    expect output.cut('\n').0 == "A: {case.verdict(rule)}"
+  })
+}
+
+test "a verdict matches the model's" (rule: model.Rule, case: model.Case) with scenarios {
+  expect_to_match_model(rule, case)
+}
+
+// Most generated cases have a hold, which hides what the rule came to.
+test "a verdict with no holds matches the model's" (rule: model.Rule, case: model.Case)
+    with scenarios {
+  expect_to_match_model(rule, model.Case { ..case, holds: [:absent, :absent] })
+}
+
+// Changes one byte of the text, or drops it.
+fn damaged(text: Str, position: u16, new_byte: u8?) -> Text {
+  var bytes = copy text.bytes
+  index = Int(position) % bytes.size
+  if new_byte is some(byte) { bytes[index] = byte } else { _ = bytes.remove(index) }
+  bytes.utf8_lossy()
+}
+
+test "no slip of one byte in either file clears the record that's on hold" (
+  is_in_rules: Bool,
+  position: u16,
+  new_byte: u8?,
+) {
+  rules_text = if is_in_rules { damaged(rules, position, new_byte) } else { rules }
+  records_text = if is_in_rules {
+    header + rows
+  } else {
+    damaged(header + rows, position, new_byte)
+  }
+
+  today = (time.Date.of(2027, 1, 6) else panic("that's a date")).day_number()
+
+  all = records.parse(records_text, schedule.parse(rules_text)) catch _ { return }
+  for record in all {
+    expect not report.details(record, today).is_empty()
+    if record.id == "C-4" {
+      expect disposal.decide(record.rule.clause, record.dates, record.holds, today) == :held
+    }
+  }
 }

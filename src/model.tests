@@ -1,0 +1,152 @@
+// A slow, plain version of the program, written from SPEC.md and README.md. It calls none of the
+// program's code, and turns the calendar's pages one day at a time.
+
+// (year, month, day), which compare in order of time.
+pub type Date = (Int, Int, Int)
+
+fn month_length(year: Int, month: Int) -> Int {
+  is_leap = year % 4 == 0 and (year % 100 != 0 or year % 400 == 0)
+  [31, if is_leap { 29 } else { 28 }, 31, 30, 31, 30, 31, 31, 30, 31, 30, 31][month - 1]
+}
+
+fn next_day(date: Date) -> Date {
+  (year, month, day) = date
+  if day < month_length(year, month) { return (year, month, day + 1) }
+  if month < 12 { (year, month + 1, 1) } else { (year + 1, 1, 1) }
+}
+
+fn days_after(start: Date, count: Int) -> Date {
+  var date = start
+  for _ in 0..count { date = next_day(date) }
+  date
+}
+
+fn months_after(start: Date, count: Int) -> Date {
+  var year = start.0, month = start.1
+  for _ in 0..count {
+    (year, month, _) = next_day((year, month, month_length(year, month)))
+  }
+
+  last_day = if next_day(start).2 == 1 { max(start.2, month_length(year, month)) } else { start.2 }
+  var date = start
+  while date < (year, month, last_day) { date = next_day(date) }
+  date
+}
+
+pub table FiscalYear | text: Str     | last_day: (Int, Int) {
+  june               | "June 30"     | (6, 30)
+  calendar           | "December 31" | (12, 31)
+  british            | "5 April"     | (4, 5)
+  february           | "February 29" | (2, 29)
+}
+
+fn cutoff(start: Date, fiscal_year: FiscalYear) -> Date {
+  (month, day) = fiscal_year.last_day
+  var date = start
+  while date != (date.0, month, min(day, month_length(date.0, month))) { date = next_day(date) }
+  date
+}
+
+// Few days, close together, so that ties and month ends are common.
+pub table When    | date: Date {
+  leap_day        | (2024, 2, 29)
+  long_month_end  | (2025, 1, 31)
+  short_month_end | (2025, 2, 28)
+  year_end        | (2025, 6, 30)
+  year_start      | (2025, 7, 1)
+  next_day        | (2025, 7, 2)
+  a_month_on      | (2025, 8, 1)
+  a_year_on       | (2026, 7, 1)
+  years_on        | (2029, 12, 31)
+}
+
+pub fn text(date: Date) -> Text { "{date.0}-{date.1.zero_pad(2)}-{date.2.zero_pad(2)}" }
+
+pub type Event = opened | closed | audit
+pub type Count = Int where 0 <= it <= 3
+
+pub type Rule =
+  | event(Event)
+  | days(Count, Rule)
+  | months(Count, Rule)
+  | years(Count, Rule)
+  | cutoff(Rule)
+  | later(Rule, Rule, Rule?)
+  | earlier(Rule, Rule, Rule?)
+
+fn listed(a: Rule, b: Rule, c: Rule?) -> List<Rule> {
+  if c is some(third) { [a, b, third] } else { [a, b] }
+}
+
+pub fn Rule.text(self) -> Text {
+  match self {
+    :event(event) => event.name
+    :days(count, start) => "{count} days after {start.text()}"
+    :months(count, start) => "{count} months after {start.text()}"
+    :years(count, start) => "{count} years after {start.text()}"
+    :cutoff(start) => "the cutoff of {start.text()}"
+    :later(a, b, c) => "(the later of {listed(a, b, c).map(rule => rule.text()).join(" and ")})"
+    :earlier(a, b, c) => "(the earlier of {listed(a, b, c).map(rule => rule.text()).join(",\n  ")})"
+  }
+}
+
+pub type HoldState = absent | open | lifted(When)
+
+pub data Case { fiscal_year: FiscalYear, today: When, events: [When?; 3], holds: [HoldState; 2] }
+
+fn Case.happened(self, event: Event) -> Date? {
+  when = try @events[Int(event)]
+  if when.date <= @today.date { when.date } else { none }
+}
+
+// The rule's date if each pending event happened today.
+fn Case.soonest(self, rule: Rule) -> Date {
+  match rule {
+    :event(event) => @happened(event) else @today.date
+    :days(count, start) => days_after(@soonest(start), count)
+    :months(count, start) => months_after(@soonest(start), count)
+    :years(count, start) => months_after(@soonest(start), 12 * count)
+    :cutoff(start) => cutoff(@soonest(start), @fiscal_year)
+    :later(a, b, c) => listed(a, b, c).map(branch => @soonest(branch)).sorted().reversed()[0]
+    :earlier(a, b, c) => listed(a, b, c).map(branch => @soonest(branch)).sorted()[0]
+  }
+}
+
+fn Case.awaited(self, rule: Rule) -> List<Event> {
+  match rule {
+    :event(event) => if @happened(event) is none { [event] } else { [] }
+    :days(_, start) | :months(_, start) | :years(_, start) | :cutoff(start) => @awaited(start)
+    :later(a, b, c) => listed(a, b, c).flat_map(branch => @awaited(branch))
+    :earlier(a, b, c) => {
+      branches = listed(a, b, c).map(branch => (@soonest(branch), @awaited(branch)))
+      settled = branches.filter(branch => branch.1.is_empty())
+      branches
+        .filter(branch => settled.all(known => branch.0 < known.0))
+        .flat_map(branch => branch.1)
+    }
+  }
+}
+
+pub fn Case.verdict(self, rule: Rule) -> Text {
+  var in_force = List<Text>(), last_kept = @soonest(rule)
+  for index, hold in @holds {
+    match hold {
+      :absent => {}
+      :lifted(when) if when.date < @today.date => if when.date > last_kept { last_kept = when.date }
+      :open | :lifted(_) => in_force.push("\"H{index}\"")
+    }
+  }
+
+  if not in_force.is_empty() {
+    return "ON HOLD. Waiting for {in_force.join(", ")} to be lifted."
+  }
+
+  date = text(next_day(last_kept))
+  var awaited = List<Text>()
+  for event in @awaited(rule) { awaited.push_unique("\"{event.name}\"") }
+  if not awaited.is_empty() {
+    return "WAITING for {awaited.join(", ")}. Soonest disposal date: {date}."
+  }
+
+  "{if last_kept < @today.date { "DESTROY" } else { "KEEP" }}. Disposal date: {date}."
+}
