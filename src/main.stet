@@ -7,7 +7,7 @@ import time
 import zone
 import ./calendar { Day }
 import ./disposal
-import ./problems { Problems }
+import ./problems { Problem, Problems }
 import ./records { Record }
 import ./report
 import ./schedule
@@ -47,14 +47,10 @@ fn print_report(all: [Record], today: Day, is_brief: Bool) {
   })
 }
 
-fn print_mistakes(mistakes: Mistakes) -> u8 {
-  for problem in mistakes.found.all {
-    io.print_error(
-      printf.replace_control_chars("{mistakes.file_name}:{problem.line}: {problem.message}")
-    )
+fn print_problems(file_name: Str, found: [Problem]) {
+  for problem in found {
+    io.print_error(printf.replace_control_chars("{file_name}:{problem.line}: {problem.message}"))
   }
-
-  1
 }
 
 fn run(options: Options) {
@@ -62,13 +58,19 @@ fn run(options: Options) {
   policy = parse_file(options.rules, schedule.parse)
   all = parse_file(options.records, source => records.parse(source, policy))
   print_report(all, today, options.brief)
+
+  // These come last, so that a long report doesn't scroll them away.
+  print_problems(options.rules.text(), records.unused_hold_warnings(policy, all, today))
 }
 
 fn main() -> u8 {
   options = cli.read<Options>("retain") catch e { return cli.report(e) }
   run(options) catch failure {
     return match failure {
-      Mistakes(mistakes) => print_mistakes(mistakes)
+      Mistakes(mistakes) => {
+        print_problems(mistakes.file_name, mistakes.found.all)
+        1
+      }
       io.Error(e) => io.report(2, "retain: {e}")
       zone.UnknownZone(e) =>
         io.report(2, "retain: {system.unquoted_line(e.text())}. Give the date with --today")

@@ -93,6 +93,16 @@ test "a mistake in the last row stops the first from being cleared" with scenari
   })
 }
 
+test "a hold that's in force and covers nothing gets a warning" with scenarios {
+  with_tool(() => {
+    write_file("records", header)
+    expect run_command("rules records --today 2027-01-06") == CommandResult {
+      stdout: "As of 2027-01-06: 0 to destroy, 0 to keep, 0 waiting, 0 on hold.\n",
+      stderr: "rules:4: warning: the hold \"Acme\" is in force, but no record names it\n",
+    }
+  })
+}
+
 test "a record's name can't forge a verdict" with scenarios {
   with_tool(() => {
     write_file("records", header + "\"A\nB\u{1b}[2K\",Contracts,,,Acme")

@@ -37,6 +37,10 @@ pub fn Names.declare(edit self, name: Str, line: Int, take value: T) {
 
 pub fn Names.is_empty(self) -> Bool { @by_key.is_empty() }
 
+pub fn Names.each_declared(self, visit: fn(T, Int)) {
+  for _, entry in @by_key { visit(entry.value, entry.line) }
+}
+
 // `line` is where the name is used. A near miss is only ever suggested, and never accepted.
 pub fn Names.find(self, name: Str, line: Int) -> read T {
   wanted = key(name)

@@ -129,3 +129,23 @@ fn read_date(cell: Str, line: Int, event: Str) -> calendar.Day {
 
   date.day_number()
 }
+
+// A hold only covers the records that name it, so one that none names may have been forgotten.
+pub fn unused_hold_warnings(
+  policy: Schedule,
+  records: [Record],
+  today: calendar.Day,
+) -> List<Problem> {
+  used = Set.of(records.flat_map(record => record.holds.map(hold => hold.name)))
+  var warnings = List<Problem>()
+  policy.holds.each_declared((hold, line) => {
+    if hold.is_in_force(today) and not used.has(hold.name) {
+      warnings.push(Problem {
+        line,
+        message: "warning: the hold \"{hold.name}\" is in force, but no record names it",
+      })
+    }
+  })
+
+  warnings
+}
