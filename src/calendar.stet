@@ -25,25 +25,30 @@ fn day_or_beyond(date: Date?) -> Day {
   if date is some(known) { known.day_number() } else { beyond }
 }
 
-pub fn is_month_end(date: Date) -> Bool { date.day == time.days_in_month(date.year, date.month) }
+fn is_month_end(date: Date) -> Bool { date.day == time.days_in_month(date.year, date.month) }
 
 spec fn month_index(date: Date) -> Int { date.year * 12 + date.month }
 
+spec fn runs_off_calendar(start: Date, months: Int) -> Bool {
+  month_index(start) + months > 9999 * 12 + 12
+}
+
+// It's the same day of the month, or the last if the start was, or else the 1st of the next month.
+spec fn is_months_after(end: Date, start: Date, months: Int) -> Bool {
+  if month_index(end) == month_index(start) + months {
+    end.day >= start.day
+      and if is_month_end(start) { is_month_end(end) } else { end.day == start.day }
+  } else {
+    month_index(end) == month_index(start) + months + 1
+      and end.day == 1
+      and start.day > time.month_length(end.year, end.month - 1)
+  }
+}
+
 // Returns none if the answer is past the end of the calendar.
 fn months_after(start: Date, months: Size) -> Date? {
-  claim (result is none) == (month_index(start) + months > 9999 * 12 + 12)
-
-  // It's the same day of the month, or the last if the start was, or else the 1st of the next.
-  claim if result is some(end) {
-    if month_index(end) == month_index(start) + months {
-      end.day >= start.day
-        and if is_month_end(start) { is_month_end(end) } else { end.day == start.day }
-    } else {
-      month_index(end) == month_index(start) + months + 1
-        and end.day == 1
-        and start.day > time.days_in_month(end.year, end.month - 1)
-    }
-  }
+  claim (result is none) == runs_off_calendar(start, months)
+  claim if result is some(end) { is_months_after(end, start, months) }
 
   end = try start.plus_months(months)
   if end.day < start.day { return Date.of(end.year, end.month + 1, 1) }
@@ -53,6 +58,16 @@ fn months_after(start: Date, months: Size) -> Date? {
 // Returns the last day of a period that's counted from `start`.
 pub fn Period.after(self, start: Day) -> Day {
   claim result >= start
+  claim if @unit == :day { result == min(start + @count, beyond) }
+  spec first = time.date_of_epoch_day(start)
+  spec months = if @unit == :year { 12 * @count } else { @count }
+  claim if @unit != :day and start < beyond {
+    if result == beyond {
+      runs_off_calendar(first, months)
+    } else {
+      is_months_after(time.date_of_epoch_day(result), first, months)
+    }
+  }
 
   if start == beyond { return beyond }
   date = Date.from_day_number(start)
@@ -77,12 +92,6 @@ spec fn ends_year(end: YearEnd, date: Date) -> Bool {
 }
 
 fn YearEnd.on_or_after(self, date: Date) -> Date? {
-  // It's the first year end that isn't before the date.
-  claim if result is some(end) { ends_year(self, end) and end >= date }
-  claim every other: Date {
-    if ends_year(self, other) and other >= date { result is some(end) and end <= other }
-  }
-
   has_passed = date.month > @month or date.month == @month and date.day > @day
   first = try Date.of(if has_passed { date.year + 1 } else { date.year }, @month, 1)
   first.with_day(@day)
@@ -90,7 +99,12 @@ fn YearEnd.on_or_after(self, date: Date) -> Date? {
 
 // Moves a day to the end of its fiscal year.
 pub fn YearEnd.cutoff(self, day: Day) -> Day {
+  // It's the first year end that isn't before the day.
   claim result >= day
+  claim result == beyond or ends_year(self, time.date_of_epoch_day(result))
+  claim every other: Date {
+    if ends_year(self, other) and time.epoch_day(other) >= day { result <= time.epoch_day(other) }
+  }
 
   if day == beyond { return beyond }
   day_or_beyond(@on_or_after(Date.from_day_number(day)))

@@ -59,5 +59,6 @@ test "an event that couldn't come soon enough to matter isn't awaited" {
   expect awaited(:earlier_of(branches), []) == "end audit sale"
   expect awaited(:earlier_of(branches), [("end", "2025-01-01")]) == "audit"
   expect awaited(:earlier_of(branches), [("end", "2020-01-01")]) == ""
+  expect awaited(:earlier_of(branches), [("end", "2022-01-06")]) == ""  // The audit could only tie.
   expect awaited(:later_of(branches), [("end", "2025-01-01")]) == "audit sale"
 }
