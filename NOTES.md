@@ -12,3 +12,17 @@
 4. Month ends, leap days and cutoffs never shorten the time that a record is kept.
 5. A record that's certainly due, and has no hold, is cleared.
 6. A misspelled name is an error that points to its line, and while there's an error no record is cleared.
+
+## Other rules
+- A hold has no start date. It's in force from when it's in the schedule, whatever `--today` says.
+- If the schedule has any hold, the records file needs a `holds` column.
+- A hold that's in force and that no record names gets a warning, and the exit code stays 0.
+- An event that has no column hasn't happened, for any record.
+- Every row has as many cells as the header. Blank rows are skipped, and a column with no title has to be empty.
+- Names that differ only in case or spacing are the same name, for records too.
+- An event's name can't be `record`, `rule` or `holds`, start with `the`, end with a full stop, or contain a comma, a parenthesis, `and`, `after`, `cutoff`, `earlier` or `later`. A hold's can't contain `;`. No name in the schedule can contain `:` or `#`.
+- A cutoff is an error unless the schedule defines the fiscal year. `February 28` means just that day, so in a leap year February 29 starts the next fiscal year.
+- Periods are applied one at a time, so `1 month after 1 month after` may be later than `2 months after`.
+- A date past 9999-12-31 is shown as "after 9999", and never arrives.
+- Clauses and parentheses nest up to 1,000 levels in all, which keeps the stack from overflowing.
+- Mistakes are reported in stages: the schedule's declarations, its rules, the records' header, and then the rows. Each statement or row reports its first.
