@@ -68,6 +68,40 @@ pub spec fn day_in_hindsight(clause: Clause, history: History) -> Day {
   }
 }
 
+// Putting an event off never brings a clause forward.
+proof fn delay_never_hastens(clause: Clause, early: History, late: History) {
+  require every event: Text { early.day_of(event) <= late.day_of(event) }
+
+  claim day_in_hindsight(clause, early) <= day_in_hindsight(clause, late)
+
+  match clause {
+    :event(_) => {}
+    :after(period, start) => {
+      delay_never_hastens(start, early, late)
+      calendar.later_start_never_ends_sooner(
+        period,
+        day_in_hindsight(start, early),
+        day_in_hindsight(start, late),
+      )
+    }
+    :cutoff(year_end, start) => {
+      delay_never_hastens(start, early, late)
+      calendar.later_day_is_never_cut_off_sooner(
+        year_end,
+        day_in_hindsight(start, early),
+        day_in_hindsight(start, late),
+      )
+    }
+    :later_of(branches) | :earlier_of(branches) => {
+      prove every branch in branches {
+        day_in_hindsight(branch, early) <= day_in_hindsight(branch, late)
+      } by {
+        delay_never_hastens(branch, early, late)
+      }
+    }
+  }
+}
+
 // A later-of clause waits for all its branches, and an earlier-of clause is settled only when no
 // pending branch could come sooner than a settled one.
 pub spec fn should_be_settled(clause: Clause, dates: Dates, today: Day) -> Bool {
@@ -86,9 +120,14 @@ pub spec fn should_be_settled(clause: Clause, dates: Dates, today: Day) -> Bool 
 }
 
 pub fn Clause.assess(self, dates: Dates, today: Day) -> Finding {
+  // The soonest day really could be the day.
+  claim result.day == day_in_hindsight(self, soonest_history(dates, today))
+
   // Whatever happens next, the clause can't come sooner.
   claim every history: History {
     if could_follow(history, dates, today) { day_in_hindsight(self, history) >= result.day }
+  } by {
+    delay_never_hastens(self, soonest_history(dates, today), history)
   }
 
   // Whatever happens next, a settled day stays the same.
@@ -97,9 +136,6 @@ pub fn Clause.assess(self, dates: Dates, today: Day) -> Finding {
       day_in_hindsight(self, history) == result.day
     }
   }
-
-  // The soonest day really could be the day.
-  claim result.day == day_in_hindsight(self, soonest_history(dates, today))
 
   claim result.is_settled == should_be_settled(self, dates, today)
 
@@ -125,11 +161,20 @@ pub fn Clause.assess(self, dates: Dates, today: Day) -> Finding {
 }
 
 fn later_of(branches: [Finding]) -> Finding {
+  claim every branch in branches { branch.day <= result.day }
+  claim any branch in branches { branch.day == result.day }
+  claim result.is_settled == every branch in branches { branch.is_settled }
+
   day = branches.map(branch => branch.day).max() else panic("a clause has a branch")
   Finding { day, is_settled: branches.all(branch => branch.is_settled) }
 }
 
 fn earlier_of(branches: [Finding]) -> Finding {
+  claim every branch in branches { branch.day >= result.day }
+  claim any branch in branches { branch.day == result.day }
+  claim result.is_settled
+    == any branch in branches { branch.is_settled and branch.day == result.day }
+
   day = branches.map(branch => branch.day).min() else panic("a clause has a branch")
   Finding { day, is_settled: branches.any(branch => branch.is_settled and branch.day == day) }
 }
