@@ -86,6 +86,8 @@ proof fn delay_never_hastens(clause: Clause, early: History, late: History) {
     }
     :cutoff(year_end, start) => {
       delay_never_hastens(start, early, late)
+
+      // A cutoff keeps two days in order, just as a period does.
       calendar.later_day_is_never_cut_off_sooner(
         year_end,
         day_in_hindsight(start, early),
