@@ -37,7 +37,11 @@ spec fn runs_off_calendar(start: Date, months: Int) -> Bool {
 spec fn is_months_after(end: Date, start: Date, months: Int) -> Bool {
   if month_index(end) == month_index(start) + months {
     end.day >= start.day
-      and if is_month_end(start) { is_month_end(end) } else { end.day == start.day }
+      and if start.day == time.month_length(start.year, start.month) {
+        end.day == time.month_length(end.year, end.month)
+      } else {
+        end.day == start.day
+      }
   } else {
     month_index(end) == month_index(start) + months + 1
       and end.day == 1
