@@ -58,6 +58,16 @@ pub fn decide(clause: Clause, dates: Dates, holds: [Hold], today: Day) -> Verdic
     }
   }
 
+  // A waiting record's soonest date is still ahead, and really could be its disposal date.
+  claim if result is :waiting(soonest) {
+    history = clauses.soonest_history(dates, today)
+    soonest > today and is_first_free_day(soonest, day_in_hindsight(clause, history), holds)
+  }
+
+  // No record is cleared with a date that's still ahead, or kept with one that has come.
+  claim if result is :destroy(date) { date <= today }
+  claim if result is :keep(date) { date > today }
+
   claim result is :held
     or (result is :waiting(_)) == not clauses.should_be_settled(clause, dates, today)
 

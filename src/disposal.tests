@@ -1,10 +1,10 @@
 import ./dates { day }
 
-fn verdict(closed: Str?, holds: [Hold]) -> Verdict {
+fn verdict(closed: Str?, holds: [Hold], today: Str = "2027-01-06") -> Verdict {
   var dates = Map<Text, Day>()
   if closed is some(date) { dates["closed"] = day(date) }
   clause = Clause.after(calendar.Period { count: 1, unit: :year }, :event("closed"))
-  decide(clause, dates, holds, day("2027-01-06"))
+  decide(clause, dates, holds, day(today))
 }
 
 fn lifted(date: Str) -> Hold { Hold { name: "Acme", lifted: day(date) } }
@@ -13,6 +13,12 @@ test "a record is kept through its last day, and cleared on the next" {
   expect verdict("2026-01-05", []) == :destroy(day("2027-01-06"))
   expect verdict("2026-01-06", []) == :keep(day("2027-01-07"))
   expect verdict(none, []) == :waiting(day("2028-01-07"))
+}
+
+test "a date past the end of the calendar never arrives" {
+  expect verdict("9999-12-31", [], today: "9999-12-31") == :keep(calendar.beyond)
+  expect verdict(none, [], today: "9999-12-31") == :waiting(calendar.beyond)
+  expect verdict("9998-12-30", [], today: "9999-12-31") == :destroy(day("9999-12-31"))
 }
 
 test "a hold covers a record through the day on which it's lifted" {
