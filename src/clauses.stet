@@ -196,10 +196,129 @@ pub fn Finding.could_come_first(self, first_settled: Day?) -> Bool {
   not @is_settled and (first_settled is not some(day) or @day < day)
 }
 
+// Whether the event is pending, and is in a part of the clause that has to be waited for. That's
+// all of it but the branches of an earlier-of clause that can't come before a settled one.
+pub spec fn waits_for(clause: Clause, event: Text, dates: Dates, today: Day) -> Bool {
+  match clause {
+    :event(name) => name == event and not (dates.get(name) is some(day) and day <= today)
+    :after(_, start) | :cutoff(_, start) => waits_for(start, event, dates, today)
+    :later_of(branches) => any branch in branches { waits_for(branch, event, dates, today) }
+    :earlier_of(branches) => any branch in branches {
+      waits_for(branch, event, dates, today) and beats_settled(branch, branches, dates, today)
+    }
+  }
+}
+
+spec fn beats_settled(branch: Clause, branches: [Clause], dates: Dates, today: Day) -> Bool {
+  soonest = soonest_history(dates, today)
+  every known in branches {
+    not should_be_settled(known, dates, today)
+      or day_in_hindsight(branch, soonest) < day_in_hindsight(known, soonest)
+  }
+}
+
+pub spec fn mentions(clause: Clause, event: Text) -> Bool {
+  match clause {
+    :event(name) => name == event
+    :after(_, start) | :cutoff(_, start) => mentions(start, event)
+    :later_of(branches) | :earlier_of(branches) => any branch in branches {
+      mentions(branch, event)
+    }
+  }
+}
+
+// No event that matters is left out: once the awaited events have dates, so does the clause.
+pub proof fn awaited_events_decide_the_day(
+  clause: Clause,
+  dates: Dates,
+  today: Day,
+  one: History,
+  other: History,
+) {
+  require could_follow(one, dates, today), could_follow(other, dates, today)
+  require every event: Text {
+    if waits_for(clause, event, dates, today) { one.day_of(event) == other.day_of(event) }
+  }
+
+  claim day_in_hindsight(clause, one) == day_in_hindsight(clause, other)
+
+  match clause {
+    :event(name) => {
+      prove waits_for(clause, name, dates, today) or one.day_of(name) == other.day_of(name)
+    }
+    :after(_, start) | :cutoff(_, start) =>
+      awaited_events_decide_the_day(start, dates, today, one, other)
+    :later_of(branches) => {
+      prove every branch in branches {
+        day_in_hindsight(branch, one) == day_in_hindsight(branch, other)
+      } by {
+        awaited_events_decide_the_day(branch, dates, today, one, other)
+      }
+    }
+    :earlier_of(branches) => {
+      soonest = soonest_history(dates, today)
+      prove every branch in branches {
+        if beats_settled(branch, branches, dates, today) {
+          day_in_hindsight(branch, one) == day_in_hindsight(branch, other)
+        }
+      } by {
+        awaited_events_decide_the_day(branch, dates, today, one, other)
+      }
+
+      prove every branch in branches {
+        day_in_hindsight(branch, one) >= day_in_hindsight(branch, soonest)
+          and day_in_hindsight(branch, other) >= day_in_hindsight(branch, soonest)
+      } by {
+        delay_never_hastens(branch, soonest, one)
+        delay_never_hastens(branch, soonest, other)
+      }
+
+      prove every branch in branches {
+        if should_be_settled(branch, dates, today) {
+          day_in_hindsight(branch, one) == day_in_hindsight(branch, soonest)
+            and day_in_hindsight(branch, other) == day_in_hindsight(branch, soonest)
+        }
+      } by {
+        settled_day_stays(branch, dates, today, one)
+        settled_day_stays(branch, dates, today, other)
+      }
+    }
+  }
+}
+
+proof fn settled_day_stays(clause: Clause, dates: Dates, today: Day, history: History) {
+  require could_follow(history, dates, today), should_be_settled(clause, dates, today)
+
+  claim day_in_hindsight(clause, history) == day_in_hindsight(clause, soonest_history(dates, today))
+
+  soonest = soonest_history(dates, today)
+  match clause {
+    :event(_) => {}
+    :after(_, start) | :cutoff(_, start) => settled_day_stays(start, dates, today, history)
+    :later_of(branches) | :earlier_of(branches) => {
+      prove every branch in branches {
+        day_in_hindsight(branch, history) >= day_in_hindsight(branch, soonest)
+      } by {
+        delay_never_hastens(branch, soonest, history)
+      }
+
+      prove every branch in branches {
+        if should_be_settled(branch, dates, today) {
+          day_in_hindsight(branch, history) == day_in_hindsight(branch, soonest)
+        }
+      } by {
+        settled_day_stays(branch, dates, today, history)
+      }
+    }
+  }
+}
+
 // Lists the events that keep the clause from being settled. One may be listed more than once.
 pub fn Clause.awaited_events(self, dates: Dates, today: Day) -> List<Text> {
   claim result.is_empty() == should_be_settled(self, dates, today)
   claim every event in result { dates.get(event) is not some(day) or day > today }
+  claim every event in result { mentions(self, event) }
+  claim every event: Text { result.has(event) == waits_for(self, event, dates, today) }
 
   match self {
     :event(name) => if happened_on(name, dates, today) is none { [name] } else { [] }
@@ -212,6 +331,12 @@ pub fn Clause.awaited_events(self, dates: Dates, today: Day) -> List<Text> {
       for index, branch in branches {
         invariant events.is_empty()
           == every done in 0..index { not findings[done].could_come_first(first_settled) }
+        invariant every event: Text {
+          events.has(event) == any done in 0..index {
+            findings[done].could_come_first(first_settled)
+              and waits_for(branches[done], event, dates, today)
+          }
+        }
 
         if findings[index].could_come_first(first_settled) {
           events.append(branch.awaited_events(dates, today))
