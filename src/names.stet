@@ -2,12 +2,20 @@
 import unicode
 import ./problems { Problem }
 
+spec fn without_spaces(text: Str) -> [Char] {
+  text.chars.remaining().filter(character => not character.is_space())
+}
+
 // Trims the text, and leaves one plain space between its words.
 pub fn tidy(text: Str) -> Text {
+  claim without_spaces(result) == without_spaces(text)
+
   var tidied = "", is_after_space = false
-  for character in unicode.trim(text).chars {
+  for character in text.chars {
+    invariant without_spaces(tidied) + without_spaces(_rest) == without_spaces(text)
+
     if not character.is_space() {
-      if is_after_space { tidied.push(' ') }
+      if is_after_space and not tidied.is_empty() { tidied.push(' ') }
       tidied.push_char(character)
     }
 
@@ -24,9 +32,29 @@ type Entry<T> { name: Text, line: Int, value: T }
 // The declarations of one kind, such as "event".
 pub type Names<T> { kind: Text, by_key: Map<Text, Entry<T>> }
 
-pub fn declaring<T>(kind: Str) -> Names<T> { Names { kind, by_key: Map() } }
+// What the name was declared as, if it was.
+pub spec fn Names.meaning(self, name: Str) -> T? { @by_key.get(key(name))?.value }
+
+pub fn declaring<T>(kind: Str) -> Names<T> {
+  claim every name: Text { result.meaning(name) is none }
+
+  Names { kind, by_key: Map() }
+}
 
 pub fn Names.declare(edit self, name: Str, line: Int, take value: T) {
+  // A name is declared once, and nothing that's declared later changes what it means.
+  claim fails == (name.is_empty() or (old self).meaning(name) is not none)
+  claim if fails problem { problem.line == line and identical(self, old self) }
+  claim if succeeds {
+    every other: Text {
+      if key(other) == key(name) {
+        @meaning(other) is some(found) and identical(found, value)
+      } else {
+        identical(@meaning(other), (old self).meaning(other))
+      }
+    }
+  }
+
   if name.is_empty() { fail Problem { line, message: "the {@kind} needs a name" } }
   if @by_key.get(key(name)) is some(first) {
     fail Problem { line, message: "the {@kind} \"{name}\" is already on line {first.line}" }
@@ -43,6 +71,12 @@ pub fn Names.each_declared(self, visit: fn(T, Int)) {
 
 // `line` is where the name is used. A near miss is only ever suggested, and never accepted.
 pub fn Names.find(self, name: Str, line: Int) -> read T {
+  claim if @meaning(name) is some(value) {
+    succeeds and identical(result, value)
+  } else {
+    fails problem and problem.line == line
+  }
+
   wanted = key(name)
   if @by_key.get(wanted) is some(entry) { return entry.value }
 

@@ -9,6 +9,18 @@ test "case and spacing don't matter" {
   expect events().find(each("contract ends", " CONTRACT \u{a0}\tends "), 9) == 10
 }
 
+type Piece = space | no_break_space | tab | line_break | letter | accented
+
+test "tidying keeps the words apart, with one space between each two" (pieces: List<Piece>) {
+  text = pieces.map(piece => Text([" ", "\u{a0}", "\t", "\n", "a", "É"][Int(piece)])).join("")
+  expect tidy(text) == text.replace("\u{a0}", " ").words().list().join(" ")
+}
+
+test "names that differ in anything else are different" {
+  expect key(each("contractends", "contract end", "contract-ends", "côntract ends"))
+    != key("contract ends")
+}
+
 test "a misspelling is refused, with the nearest name as a hint" {
   typo = each("contract edns", "contract_ends", "contracts end")
   expect events().find(typo, 9) fails Problem {
