@@ -25,7 +25,17 @@ pub fn tidy(text: Str) -> Text {
   tidied
 }
 
-pub fn key(name: Str) -> Text { unicode.name_key(tidy(name)) }
+// Two names that look the same have to be the same, or a record could have two rows.
+pub fn key(name: Str) -> Text {
+  if name.is_ascii() { return unicode.name_key(tidy(name)) }
+
+  var visible = ""
+  for character in name.chars {
+    if not unicode.is_default_ignorable(character) { visible.push_char(character) }
+  }
+
+  unicode.name_key(tidy(visible))
+}
 
 type Entry<T> { name: Text, line: Int, value: T }
 
@@ -43,7 +53,7 @@ pub fn declaring<T>(kind: Str) -> Names<T> {
 
 pub fn Names.declare(edit self, name: Str, line: Int, take value: T) {
   // A name is declared once, and nothing that's declared later changes what it means.
-  claim fails == (name.is_empty() or (old self).meaning(name) is not none)
+  claim fails == (name.is_blank() or (old self).meaning(name) is not none)
   claim if fails problem { problem.line == line and identical(self, old self) }
   claim if succeeds {
     every other: Text {
@@ -55,7 +65,7 @@ pub fn Names.declare(edit self, name: Str, line: Int, take value: T) {
     }
   }
 
-  if name.is_empty() { fail Problem { line, message: "the {@kind} needs a name" } }
+  if name.is_blank() { fail Problem { line, message: "the {@kind} needs a name" } }
   if @by_key.get(key(name)) is some(first) {
     fail Problem { line, message: "the {@kind} \"{name}\" is already on line {first.line}" }
   }

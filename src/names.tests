@@ -21,6 +21,11 @@ test "names that differ in anything else are different" {
     != key("contract ends")
 }
 
+test "invisible characters don't matter" {
+  invisible = each("\u{200b}", "\u{feff}", "\u{ad}", "\u{200e}")
+  expect events().find("{invisible} con{invisible}tract ends", 9) == 10
+}
+
 test "a misspelling is refused, with the nearest name as a hint" {
   typo = each("contract edns", "contract_ends", "contracts end")
   expect events().find(typo, 9) fails Problem {

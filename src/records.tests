@@ -35,6 +35,11 @@ test "the holds column can only be left out if the schedule has no holds" {
   expect errors("").size == 3
 }
 
+test "an invisible character doesn't give a held record a second row" {
+  expect errors("record,rule,holds\nA,Files,\"Acme, Inc.\"\nA\u{200b},Files,")
+    == ["3: the record \"A\u{200b}\" is already on line 2"]
+}
+
 test "each bad row is reported" {
   expect errors("""
     record,rule,closed,holds,

@@ -65,6 +65,7 @@ test "a name that couldn't be used is refused" {
   expect errors("event Holds")
     == [`1: "Holds" is a column of the records file, so it can't be an event`]
   expect errors("event a, b")[0].starts_with("1: an event's name can't")
+  expect errors("hold \u{200b}") == ["1: the hold needs a name"]
   expect errors("hold a; b")[0].starts_with("1: a hold's name can't")
   expect errors("event a\n  event b") == [`2: expected the end of the statement, but found "event"`]
 }
