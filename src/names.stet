@@ -42,11 +42,13 @@ type Entry<T> { name: Text, line: Int, value: T }
 // The declarations of one kind, such as "event".
 pub type Names<T> { kind: Text, by_key: Map<Text, Entry<T>> }
 
+pub spec fn Names.at_key(self, wanted: Text) -> T? { @by_key.get(wanted)?.value }
+
 // What the name was declared as, if it was.
-pub spec fn Names.meaning(self, name: Str) -> T? { @by_key.get(key(name))?.value }
+pub spec fn Names.meaning(self, name: Str) -> T? { @at_key(key(name)) }
 
 pub fn declaring<T>(kind: Str) -> Names<T> {
-  claim every name: Text { result.meaning(name) is none }
+  claim every wanted: Text { result.at_key(wanted) is none }
 
   Names { kind, by_key: Map() }
 }
@@ -55,14 +57,9 @@ pub fn Names.declare(edit self, name: Str, line: Int, take value: T) {
   // A name is declared once, and nothing that's declared later changes what it means.
   claim fails == (name.is_blank() or (old self).meaning(name) is not none)
   claim if fails problem { problem.line == line and identical(self, old self) }
-  claim if succeeds {
-    every other: Text {
-      if key(other) == key(name) {
-        @meaning(other) is some(found) and identical(found, value)
-      } else {
-        identical(@meaning(other), (old self).meaning(other))
-      }
-    }
+  claim if succeeds { @meaning(name) is some(found) and identical(found, value) }
+  claim every other: Text {
+    other == key(name) or identical(@at_key(other), (old self).at_key(other))
   }
 
   if name.is_blank() { fail Problem { line, message: "the {@kind} needs a name" } }
