@@ -11,9 +11,17 @@ pub type Words { tokens: List<Token> = [], at: Size = 0, last_line: Int }
 // the indented lines below it.
 pub data Statement { line: Int, heading: Text, body: Words }
 
+// These end a line too, since an editor may show them that way and a comment would swallow them.
+const line_breaks: List<Text> = ["\r\n", "\r", "\u{b}", "\u{85}", "\u{2028}", "\u{2029}"]
+
+fn with_plain_line_breaks(source: Str) -> Text {
+  var text = Text(source.trim_prefix("\u{feff}"))
+  for line_break in line_breaks { text = text.replace(line_break, "\n") }
+  text
+}
+
 pub fn split(source: Str) -> List<Statement> {
-  // A lone CR ends a line too, since an editor shows it that way and a comment would swallow it.
-  text = source.trim_prefix("\u{feff}").replace("\r\n", "\n").replace("\r", "\n")
+  text = with_plain_line_breaks(source)
   var statements = List<Statement>()
   for index, whole_line in text.lines() {
     line = index + 1

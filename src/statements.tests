@@ -16,7 +16,8 @@ test "a statement goes on over indented lines, past comments and blank lines" {
     ")",
     "hold",
   ]
-  source = each("", "\u{feff}") + lines.join(each("\n", "\r\n", "\r"))
+  source = each("", "\u{feff}")
+    + lines.join(each("\n", "\r\n", "\r", "\u{b}", "\u{85}", "\u{2028}", "\u{2029}"))
   expect outline(source)
     == ["1 event audit:", "2 rule Tax, state: keep@2 (@2 a@2 ,@2 b@5 )@6", "7 hold:"]
 }
