@@ -82,7 +82,55 @@ fn column_of(title: Str, line: Int, policy: Schedule) -> Column {
   :event(policy.events.find(title, line))
 }
 
+// Whether no column that's read is there twice, where one cell could override the other.
+spec fn has_no_repeats(columns: [Column]) -> Bool {
+  every j in 0..columns.size {
+    every i in 0..j {
+      columns[i] != columns[j] or columns[i] is :comment | :unnamed
+    }
+  }
+}
+
+// Whether the record has all that the row says, and nothing else.
+spec fn is_read_from(record: Record, row: [Text], columns: [Column], policy: Schedule) -> Bool {
+  row.size == columns.size
+    and (every i, column in columns { has_cell(record, column, names.tidy(row[i]), policy) })
+    and (every event, _ in record.dates { columns.has(:event(event)) })
+    and (record.holds.is_empty() or columns.has(:fixed(:holds)))
+}
+
+spec fn has_cell(record: Record, column: Column, cell: Str, policy: Schedule) -> Bool {
+  match column {
+    :fixed(:record) => record.id == cell
+    :fixed(:rule) => policy.rules.meaning(cell) is some(rule) and identical(record.rule, rule)
+    :fixed(:holds) => lists_holds(cell, record.holds, policy)
+    :event(event) => gives_date(cell, record.dates.get(event))
+    :comment => true
+    :unnamed => cell.is_empty()
+  }
+}
+
+spec fn gives_date(cell: Str, day: calendar.Day?) -> Bool {
+  if cell.is_empty() { return day is none }
+  time.Date.parse(cell) is some(date) and day == date.day_number()
+}
+
+// Whether each name in the cell is one of the holds, and each of the holds is named.
+spec fn lists_holds(cell: Str, holds: [Hold], policy: Schedule) -> Bool {
+  (every name in cell.split(';') { is_among(name, holds, policy) }) and every hold in holds {
+    any name in cell.split(';') { policy.holds.meaning(name.trim()) == hold }
+  }
+}
+
+// No hold has a blank name, so a stray semicolon names none.
+spec fn is_among(name: Str, holds: [Hold], policy: Schedule) -> Bool {
+  name.is_blank() or policy.holds.meaning(name.trim()) is some(hold) and holds.has(hold)
+}
+
 fn read_record(row: [Text], line: Int, columns: [Column], policy: Schedule) -> Record {
+  claim if succeeds and has_no_repeats(columns) { is_read_from(result, row, columns, policy) }
+  claim if fails problem { problem.line == line }
+
   if row.size != columns.size {
     fail Problem {
       line,
@@ -92,6 +140,27 @@ fn read_record(row: [Text], line: Int, columns: [Column], policy: Schedule) -> R
 
   var id = "", rule: Frozen<Rule>? = none, dates = Map<Text, calendar.Day>(), holds = List<Hold>()
   for index, column in columns {
+    invariant every event, _ in dates {
+      any i in 0..index { columns[i] == :event(event) }
+    }
+
+    invariant holds.is_empty() or any i in 0..index { columns[i] == :fixed(:holds) }
+    invariant id.is_empty() or any i in 0..index { columns[i] == :fixed(:record) }
+    invariant rule is none or any i in 0..index { columns[i] == :fixed(:rule) }
+    invariant if has_no_repeats(columns) {
+      every i in 0..index {
+        text = names.tidy(row[i])
+        match columns[i] {
+          :fixed(:record) => id == text
+          :fixed(:rule) => rule is none or identical(rule, policy.rules.meaning(text))
+          :fixed(:holds) => lists_holds(text, holds, policy)
+          :event(event) => gives_date(text, dates.get(event))
+          :comment => true
+          :unnamed => text.is_empty()
+        }
+      }
+    }
+
     cell = names.tidy(row[index])
     if cell.is_empty() { continue }
     match column {
@@ -113,8 +182,17 @@ fn read_record(row: [Text], line: Int, columns: [Column], policy: Schedule) -> R
 }
 
 fn read_holds(cell: Str, line: Int, policy: Schedule) -> List<Hold> {
+  claim if succeeds { lists_holds(cell, result, policy) }
+  claim if fails problem { problem.line == line }
+
   var holds = List<Hold>()
-  for name in cell.split(';') {
+  listed = cell.split(';').list()
+  for index, name in listed {
+    invariant every done in listed[..index] { is_among(done, holds, policy) }
+    invariant every hold in holds {
+      any done in listed { policy.holds.meaning(done.trim()) == hold }
+    }
+
     if not name.is_blank() { holds.push_unique(policy.holds.find(name.trim(), line)) }
   }
 
