@@ -70,7 +70,11 @@ pub fn Names.declare(edit self, name: Str, line: Int, take value: T) {
   @by_key[key(name)] = Entry { name, line, value }
 }
 
-pub fn Names.is_empty(self) -> Bool { @by_key.is_empty() }
+pub fn Names.is_empty(self) -> Bool {
+  claim every wanted: Text { not result or @at_key(wanted) is none }
+
+  @by_key.is_empty()
+}
 
 pub fn Names.each_declared(self, visit: fn(T, Int)) {
   for _, entry in @by_key { visit(entry.value, entry.line) }

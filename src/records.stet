@@ -45,14 +45,43 @@ fn read_rows(source: Str, policy: Schedule, edit found: List<Problem>) -> List<R
   records
 }
 
+// Whether each column is what its title says, none is repeated and none that's needed is missing.
+spec fn is_header_of(header: [Text], columns: [Column], policy: Schedule) -> Bool {
+  header.size == columns.size
+    and (every i, column in columns { is_title_of(names.tidy(header[i]), column, policy) })
+    and has_no_repeats(columns)
+    and columns.has(:fixed(:record))
+    and columns.has(:fixed(:rule))
+    and (columns.has(:fixed(:holds)) or policy.holds.is_empty())
+}
+
+spec fn is_title_of(title: Str, column: Column, policy: Schedule) -> Bool {
+  match column {
+    :fixed(fixed) => names.key(title) == fixed.name
+    :event(event) => policy.events.meaning(title) == event
+    :comment => title.starts_with("#")
+    :unnamed => title.is_empty()
+  }
+}
+
 fn read_header(
   header: [Text],
   line: Int,
   policy: Schedule,
   edit found: List<Problem>,
 ) -> List<Column> {
+  claim if found.is_empty() { is_header_of(header, result, policy) }
+  claim every problem in found { (old found).has(problem) or problem.line == line }
+
   var columns = List<Column>()
-  for title in header {
+  for index, title in header {
+    invariant every problem in found { (old found).has(problem) or problem.line == line }
+    invariant if found.is_empty() {
+      columns.size == index
+        and has_no_repeats(columns)
+        and every i, column in columns { is_title_of(names.tidy(header[i]), column, policy) }
+    }
+
     column = column_of(names.tidy(title), line, policy) catch problem {
       found.push(problem)
       continue
@@ -76,6 +105,9 @@ fn read_header(
 }
 
 fn column_of(title: Str, line: Int, policy: Schedule) -> Column {
+  claim if succeeds { is_title_of(title, result, policy) }
+  claim if fails problem { problem.line == line }
+
   if title.is_empty() { return :unnamed }
   if title.starts_with("#") { return :comment }
   if FixedColumn.from_name(names.key(title)) is some(fixed) { return :fixed(fixed) }
