@@ -3,6 +3,7 @@ import csv
 import time
 import ./calendar
 import ./clauses { Dates }
+import ./csv_rows { Row }
 import ./disposal { Hold }
 import ./names
 import ./problems { Problem }
@@ -12,7 +13,34 @@ pub data Record { id: Text, rule: Frozen<Rule>, dates: Dates, holds: List<Hold> 
 
 type Column = fixed(FixedColumn) | event(Text) | comment | unnamed
 
+// One way to read a file: how many rows to ask for, and what its columns are.
+spec data Layout { steps: Int, columns: List<Column> }
+
+// Whether the records are those of the file's rows, in order and to its end.
+spec fn is_whole_file(records: [Record], source: Str, layout: Layout, policy: Schedule) -> Bool {
+  csv_rows.reading_after(source, layout.steps) is some(file)
+    and file.is_done
+    and is_header_of(file.header.cells, layout.columns, policy)
+    and are_read_from(records, file.rows, layout.columns, policy)
+}
+
+spec fn are_read_from(records: [Record], rows: [Row], columns: [Column], policy: Schedule) -> Bool {
+  records.size == rows.size
+    and every i, record in records { is_read_from(record, rows[i].cells, columns, policy) }
+}
+
 pub fn parse(source: Str, policy: Schedule) -> List<Record> {
+  claim if succeeds {
+    any layout: Layout { is_whole_file(result, source, layout, policy) }
+  }
+
+  // No record has two rows.
+  claim if succeeds {
+    every j in 0..result.size {
+      every i in 0..j { names.key(result[i].id) != names.key(result[j].id) }
+    }
+  }
+
   var found = List<Problem>()
   records = read_rows(source, policy, edit found) catch e {
     found.push(Problem { line: e.line, message: "{e.kind.message()}" })
@@ -24,22 +52,74 @@ pub fn parse(source: Str, policy: Schedule) -> List<Record> {
 }
 
 fn read_rows(source: Str, policy: Schedule, edit found: List<Problem>) -> List<Record> {
+  claim if succeeds and found.is_empty() {
+    any layout: Layout { is_whole_file(result, source, layout, policy) }
+  }
+
+  claim if succeeds and found.is_empty() {
+    every j in 0..result.size {
+      every i in 0..j { names.key(result[i].id) != names.key(result[j].id) }
+    }
+  }
+
   var reader = csv.reader(source, ','), records = List<Record>()
   header = if reader.next() { reader.row } else { [] }
+  spec titles = header
   columns = read_header(header, reader.line, policy, edit found)
   if not found.is_empty() { return records }
 
   // If a record had two rows, one could clear it while the other had it on hold.
   var ids = names.declaring<Bool>("record")
+  spec var steps = 0
   while reader.next() {
+    invariant steps >= 0
+    invariant csv_rows.reading_after(source, steps) is some(file)
+      and identical(file.reader, reader)
+      and file.header.cells == titles
+      and (not found.is_empty() or are_read_from(records, file.rows, columns, policy))
+    invariant if found.is_empty() {
+      every j in 0..records.size {
+        ids.at_key(names.key(records[j].id)) is not none
+          and every i in 0..j { names.key(records[i].id) != names.key(records[j].id) }
+      }
+    }
+
+    spec steps += 1
+    prove csv_rows.reading_after(source, steps) is some(now)
+      and csv_rows.reading_after(source, steps - 1) is some(before)
+      and identical(now.reader, reader)
+      and now.rows
+        == if reader.row.all(cell => cell.is_blank()) {
+          before.rows
+        } else {
+          before.rows + [Row { cells: reader.row }]
+        }
+
     if reader.row.all(cell => cell.is_blank()) { continue }
     record = read_record(reader.row, reader.line, columns, policy) catch problem {
       found.push(problem)
       continue
     }
 
+    prove is_read_from(record, reader.row, columns, policy)
+    spec earlier = ids
+    spec new_key = names.key(record.id)
     ids.declare(record.id, reader.line, true) catch problem { found.push(problem) }
+    prove if found.is_empty() {
+      earlier.at_key(new_key) is none and ids.at_key(new_key) is not none
+    }
+
+    prove if found.is_empty() {
+      every other in records {
+        names.key(other.id) != new_key and ids.at_key(names.key(other.id)) is not none
+      }
+    }
+
     records.push(record)
+  }
+
+  prove if found.is_empty() {
+    is_whole_file(records, source, Layout { steps: steps + 1, columns }, policy)
   }
 
   records
@@ -125,6 +205,8 @@ spec fn has_no_repeats(columns: [Column]) -> Bool {
 
 // Whether the record has all that the row says, and nothing else.
 spec fn is_read_from(record: Record, row: [Text], columns: [Column], policy: Schedule) -> Bool {
+  opaque
+
   row.size == columns.size
     and (every i, column in columns { has_cell(record, column, names.tidy(row[i]), policy) })
     and (every event, _ in record.dates { columns.has(:event(event)) })
