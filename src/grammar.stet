@@ -9,11 +9,13 @@
 //
 // A later-of or earlier-of clause inside another needs parentheses, since a reader couldn't
 // otherwise tell which of them the next "and" belongs to.
+part syntax
+
 import ./calendar { Period, Unit, YearEnd }
 import ./clauses { Branches, Clause }
 import ./names { Names }
 import ./problems { Problem }
-import ./statements { Words }
+import ./statements { Token, Words }
 
 // What a rule can refer to. Each event's value is its name as it was declared.
 pub data Vocabulary { events: Names<Text>, year_end: YearEnd? }
@@ -28,6 +30,14 @@ const number_words: List<Text> = [
 ]
 
 pub fn read_rule(take words: Words, vocabulary: Vocabulary) -> Clause {
+  // Each word is accounted for, so no branch, period or cutoff is lost, added or misplaced.
+  claim if succeeds { is_rule(words, result, vocabulary) }
+
+  // A rule only names events that were declared.
+  claim every event: Text {
+    if succeeds and clauses.mentions(result, event) { vocabulary.declares(event) }
+  }
+
   words.drop_full_stop()
   words.expect_phrase("keep until")
   clause = read_clause(edit words, vocabulary, is_branch: false) catch TooDeep {} {
@@ -46,6 +56,14 @@ pub fn can_name_event(name: Str) -> Bool {
 }
 
 fn read_clause(edit words: Words, vocabulary: Vocabulary, is_branch: Bool = true) -> Clause {
+  spec source = Source { tokens: old words.tokens, vocabulary }
+  claim words.tokens == old words.tokens and words.at >= old words.at
+  claim if succeeds { source.spells(result, old words.at, words.at, is_branch) }
+  claim if succeeds { words.at <= words.tokens.size }
+  claim every event: Text {
+    if succeeds and clauses.mentions(result, event) { vocabulary.declares(event) }
+  }
+
   max_depth 1000  // The stack has to hold this many levels here, and in each walk of a clause.
 
   _ = words.eat("the")
@@ -86,9 +104,34 @@ fn read_clause(edit words: Words, vocabulary: Vocabulary, is_branch: Bool = true
 }
 
 fn read_branches(edit words: Words, vocabulary: Vocabulary) -> Branches {
+  spec source = Source { tokens: old words.tokens, vocabulary }
+  claim words.tokens == old words.tokens and words.at >= old words.at
+  claim if succeeds {
+    source.has_word(old words.at, "of")
+      and result.size >= 2
+      and source.lists(result, old words.at + 1, words.at)
+  }
+
+  claim if succeeds { words.at <= words.tokens.size }
+  claim every event: Text {
+    if succeeds and (any branch in result { clauses.mentions(branch, event) }) {
+      vocabulary.declares(event)
+    }
+  }
+
   words.expect_phrase("of")
   var branches: List<Clause> = [read_clause(edit words, vocabulary)]
-  while eat_separator(edit words) { branches.push(read_clause(edit words, vocabulary)) }
+  while eat_separator(edit words) {
+    invariant words.tokens == old words.tokens and words.at > old words.at
+    invariant source.lists(branches, old words.at + 1, words.at)
+    invariant words.at <= words.tokens.size
+    invariant every event: Text {
+      if any branch in branches { clauses.mentions(branch, event) } { vocabulary.declares(event) }
+    }
+
+    branches.push(read_clause(edit words, vocabulary))
+  }
+
   if branches.size < 2 { fail words.expected(`"and" and a second branch`) }
   branches
 }
@@ -100,8 +143,28 @@ fn eat_separator(edit words: Words) -> Bool {
 
 // Reads as far as the next reserved word.
 fn read_phrase(edit words: Words) -> Text {
+  claim words.tokens == old words.tokens and words.at >= old words.at
+  claim if words.at == old words.at {
+    result.is_empty()
+  } else {
+    words.at <= words.tokens.size and result == joined(words.tokens, old words.at, words.at)
+  }
+
+  claim every at in old words.at..words.at {
+    not reserved.any(word => statements.has_word(words.tokens, at, word))
+  }
+
   var phrase = List<Text>()
   while not reserved.any(word => words.is_next(word)) and words.next() is some(word) {
+    invariant words.tokens == old words.tokens and words.at >= old words.at
+    invariant phrase.size == words.at - old words.at
+    invariant words.at == old words.at
+      or words.at <= words.tokens.size
+        and phrase == words.tokens[old words.at..words.at].map(token => token.text)
+    invariant every at in old words.at..words.at {
+      not reserved.any(other => statements.has_word(words.tokens, at, other))
+    }
+
     phrase.push(word)
   }
 

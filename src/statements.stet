@@ -3,9 +3,9 @@ import ./names
 import ./problems { Problem }
 
 // A word, a comma or a parenthesis.
-data Token { text: Text, line: Int }
+pub data Token { text: Text, line: Int }
 
-pub type Words { tokens: List<Token> = [], at: Size = 0, last_line: Int }
+pub type Words { pub readonly tokens: List<Token> = [], pub readonly at: Size = 0, last_line: Int }
 
 // The heading is a statement's first line as far as a colon. The body is the rest of that line, and
 // the indented lines below it.
@@ -57,10 +57,23 @@ fn Words.add_line(edit self, text: Str, line: Int) {
   @last_line = line
 }
 
+pub spec fn without_full_stop(tokens: [Token]) -> [Token] {
+  last = tokens.last() else return tokens
+  before = tokens[..tokens.size - 1]
+  if last.text == "." or last.text.is_empty() { return before }
+  before + [Token { ..last, text: last.text.trim_suffix(".") }]
+}
+
 pub fn Words.drop_full_stop(edit self) {
+  claim @tokens == without_full_stop(old @tokens) and @at == old @at
+
   last = @tokens.pop() else return
   text = last.text.trim_suffix(".")
   if not text.is_empty() { @tokens.push(Token { text, line: last.line }) }
+}
+
+pub spec fn has_word(tokens: [Token], at: Int, word: Str) -> Bool {
+  tokens.get(at) is some(token) and token.text.equals_no_case_ascii(word)
 }
 
 pub fn Words.is_at_end(self) -> Bool { @at >= @tokens.size }
@@ -86,7 +99,21 @@ pub fn Words.eat(edit self, word: Str) -> Bool {
 
 // Reads each word of the phrase, or fails at the first that's missing.
 pub fn Words.expect_phrase(edit self, phrase: Str) {
+  spec wanted = phrase.word_list()
+  claim @tokens == old @tokens and @at >= old @at
+  claim if succeeds {
+    @at == old @at + wanted.size and every i, word in wanted {
+      @tokens.get(old @at + i) is some(token) and token.text.equals_no_case_ascii(word)
+    }
+  }
+
   for word in phrase.words() {
+    invariant @tokens == old @tokens and @at >= old @at
+    invariant @at - old @at <= wanted.size and _rest.remaining() == wanted[@at - old @at..]
+    invariant every i in 0..@at - old @at {
+      @tokens.get(old @at + i) is some(token) and token.text.equals_no_case_ascii(wanted[i])
+    }
+
     if not @eat(word) { fail @expected("\"{phrase}\"") }
   }
 }
