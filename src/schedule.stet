@@ -22,18 +22,113 @@ pub type FixedColumn = record | rule | holds
 
 type Keyword = fiscal | event | hold | rule
 
+// Whether the schedule has what the statement declares. A rule is read later.
+spec fn Schedule.has_declaration(self, statement: Statement, key: Text) -> Bool {
+  (some(keyword), name) = split_heading(statement) else return false
+  match keyword {
+    :fiscal => @year_end is some(year_end) and gives_year_end(statement, year_end)
+    :event => @events.at_key(key) == name
+    :hold => @holds.at_key(key) is some(hold)
+      and hold.name == name
+      and gives_lifting(statement.body, hold.lifted)
+    :rule => true
+  }
+}
+
+spec fn Schedule.has_rule(self, statement: Statement) -> Bool {
+  (some(:rule), name) = split_heading(statement) else return true
+  @rules.meaning(name) is some(rule)
+    and rule.name == name
+    and grammar.is_rule(statement.body, rule.clause, @vocabulary())
+}
+
+spec fn gives_year_end(statement: Statement, year_end: YearEnd) -> Bool {
+  [_fiscal, _year, _ends, first, second] =
+    Words.new(statement.heading, statement.line).tokens else return false
+  year_end == (year_end_of(first.text, second.text) else year_end_of(second.text, first.text))
+}
+
+spec fn Schedule.has_name(self, keyword: Keyword, key: Text) -> Bool {
+  match keyword {
+    :fiscal => false
+    :event => @events.at_key(key) is not none
+    :hold => @holds.at_key(key) is not none
+    :rule => @rules.at_key(key) is not none
+  }
+}
+
+spec fn declares(statement: Statement, keyword: Keyword, key: Text) -> Bool {
+  (first_word, name) = split_heading(statement)
+  first_word == keyword and names.key(name) == key
+}
+
+// A hold is only lifted if its statement goes on with just "lifted" and a date.
+spec fn gives_lifting(words: Words, lifted: calendar.Day?) -> Bool {
+  if words.at >= words.tokens.size { return lifted is none }
+  words.tokens.size == words.at + 2
+    and statements.has_word(words.tokens, words.at, "lifted")
+    and time.Date.parse(words.tokens[words.at + 1].text) is some(date)
+    and lifted == date.day_number()
+}
+
+fn Schedule.vocabulary(self) -> grammar.Vocabulary {
+  grammar.Vocabulary { events: @events, year_end: @year_end }
+}
+
 pub fn parse(source: Str) -> Schedule {
+  // No statement is skipped, or overridden by another.
+  claim if succeeds {
+    every statement in statements.split(source) {
+      result.has_declaration(statement, key_of(statement)) and result.has_rule(statement)
+    }
+  }
+
+  // It has no name that no statement declares.
+  claim every keyword: Keyword {
+    every key: Text {
+      if succeeds and result.has_name(keyword, key) {
+        any statement in statements.split(source) { declares(statement, keyword, key) }
+      }
+    }
+  }
+
   var schedule = Schedule {}, found = List<Problem>()
   all = statements.split(source)
-  for statement in all {
+  for index, statement in all {
+    invariant every keyword: Keyword {
+      every key: Text {
+        if schedule.has_name(keyword, key) {
+          any done in all { declares(done, keyword, key) }
+        }
+      }
+    }
+
+    invariant if found.is_empty() {
+      every done in all[..index] { schedule.has_declaration(done, key_of(done)) }
+    }
+
     schedule.add_declaration(statement) catch problem { found.push(problem) }
   }
 
   // After a bad declaration, the rules that use it would be blamed for it too.
   problems.fail_if_any(found)
 
-  vocabulary = grammar.Vocabulary { events: schedule.events, year_end: schedule.year_end }
-  for statement in all {
+  vocabulary = schedule.vocabulary()
+  spec declared = schedule
+  for index, statement in all {
+    invariant every keyword: Keyword {
+      every key: Text {
+        if schedule.has_name(keyword, key) {
+          any done in all { declares(done, keyword, key) }
+        }
+      }
+    }
+
+    invariant identical(schedule, Schedule { ..declared, rules: schedule.rules })
+    invariant if found.is_empty() {
+      every done in all[..index] { schedule.has_rule(done) }
+    }
+
     (some(:rule), name) = split_heading(statement) else continue
     schedule.add_rule(name, statement, vocabulary) catch problem { found.push(problem) }
   }
@@ -42,12 +137,30 @@ pub fn parse(source: Str) -> Schedule {
   schedule
 }
 
+fn key_of(statement: Statement) -> Text { names.key(split_heading(statement).1) }
+
 fn split_heading(statement: Statement) -> (Keyword?, Str) {
   (first_word, rest) = statement.heading.cut(' ')
   (Keyword.from_name(first_word.lower_ascii()), rest else "")
 }
 
 fn Schedule.add_declaration(edit self, statement: Statement) {
+  claim if succeeds { @has_declaration(statement, key_of(statement)) }
+  claim old @year_end is none or @year_end == old @year_end
+  claim every key: Text {
+    ((old self).events.at_key(key) is none or @events.at_key(key) == (old self).events.at_key(key))
+      and ((old self).holds.at_key(key) is none
+        or @holds.at_key(key) == (old self).holds.at_key(key))
+  }
+
+  claim every kind: Keyword {
+    every key: Text {
+      if @has_name(kind, key) {
+        (old self).has_name(kind, key) or declares(statement, kind, key)
+      }
+    }
+  }
+
   (some(keyword), name) = split_heading(statement) else fail Problem {
     line: statement.line,
     message: `expected "event", "rule", "hold" or "fiscal year ends". To continue a rule, indent the line`,
@@ -117,6 +230,8 @@ fn Schedule.add_hold(edit self, name: Str, statement: Statement) {
 }
 
 fn read_lifting(take words: Words) -> calendar.Day? {
+  claim if succeeds { gives_lifting(words, result) }
+
   if words.is_at_end() { return none }
 
   words.expect_phrase("lifted")
