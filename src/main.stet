@@ -33,18 +33,44 @@ fn parse_file<T: Owned>(file: cli.File, parse: fn(Str) -> T fails Problems) -> T
 
 fn local_date() -> time.Date { zone.local(system.time_zone()).to_local(Clock.now()).date }
 
-fn print_report(all: [Record], today: Day, is_brief: Bool) {
-  io.with_stdout(add => {
-    var tally = report.Tally.new()
-    for record in all {
-      verdict = disposal.decide(record.rule.clause, record.dates, record.holds, today)
-      tally.add(verdict)
-      add(report.headline(record, verdict, today))
-      if not is_brief { add(report.details(record, today)) }
-    }
+spec fn is_count_of(tally: report.Tally, all: [Record], today: Day) -> Bool {
+  require today < calendar.beyond
 
-    add(tally.summary(today))
-  })
+  verdicts =
+    all.map(record => disposal.decide(record.rule.clause, record.dates, record.holds, today))
+  tally.destroy == verdicts.count(verdict => verdict is :destroy(_))
+    and tally.keep == verdicts.count(verdict => verdict is :keep(_))
+    and tally.waiting == verdicts.count(verdict => verdict is :waiting(_))
+    and tally.held == verdicts.count(verdict => verdict is :held)
+}
+
+fn write_report(all: [Record], today: Day, is_brief: Bool, add: fn([u8]) fails io.Error) {
+  require today < calendar.beyond
+
+  // Each record gets one verdict, in order, from its own rule, dates and holds.
+  claim if succeeds { report.headline.calls.size == all.size }
+  claim before report.headline(record, verdict, day) {
+    all.get(report.headline.calls.size) is some(next)
+      and identical(record, next)
+      and day == today
+      and verdict == disposal.decide(record.rule.clause, record.dates, record.holds, today)
+  }
+
+  // The closing counts are those of the verdicts.
+  claim before report.Tally.summary(tally, day) { day == today and is_count_of(tally, all, today) }
+
+  var tally = report.Tally.new()
+  for index, record in all {
+    invariant report.headline.calls.size == index
+    invariant is_count_of(tally, all[..index], today)
+
+    verdict = disposal.decide(record.rule.clause, record.dates, record.holds, today)
+    tally.add(verdict)
+    add(report.headline(record, verdict, today))
+    if not is_brief { add(report.details(record, today)) }
+  }
+
+  add(tally.summary(today))
 }
 
 fn print_problems(file_name: Str, found: [Problem]) {
@@ -54,10 +80,23 @@ fn print_problems(file_name: Str, found: [Problem]) {
 }
 
 fn run(options: Options) {
+  // Nothing is printed unless both files were read without a mistake, and then it's their records.
+  claim never uses Stdout except [io.with_stdout]
+  claim before io.with_stdout(_) { records.parse returned _ }
+  claim before write_report(all, _, _, _) {
+    any records.parse(_, policy) returned parsed {
+      identical(parsed[..], all) and any schedule.parse(_) returned read { identical(read, policy) }
+    }
+  }
+
+  claim before write_report(_, today, _, _) {
+    options.today is not some(given) or today == given.day_number()
+  }
+
   today = (options.today else local_date()).day_number()
   policy = parse_file(options.rules, schedule.parse)
   all = parse_file(options.records, source => records.parse(source, policy))
-  print_report(all, today, options.brief)
+  io.with_stdout(add => write_report(all, today, options.brief, add))
 
   // These come last, so that a long report doesn't scroll them away.
   print_problems(options.rules.text(), records.unused_hold_warnings(policy, all, today))

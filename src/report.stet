@@ -32,7 +32,12 @@ fn quoted(names: [Text]) -> Text { names.map(name => "\"{name}\"").join(", ") }
 // A name mustn't be able to move the cursor and overwrite a verdict.
 fn as_line(text: Str) -> Text { "{printf.replace_control_chars(text)}\n" }
 
-pub type Tally { destroy: Int = 0, keep: Int = 0, waiting: Int = 0, held: Int = 0 }
+pub type Tally {
+  pub readonly destroy: Int = 0,
+  pub readonly keep: Int = 0,
+  pub readonly waiting: Int = 0,
+  pub readonly held: Int = 0,
+}
 
 pub fn Tally.new() -> Tally { Tally {} }
 
