@@ -144,7 +144,7 @@ fn expect_to_match_model(rule: model.Rule, case: model.Case) {
     write_file("rules", source)
     write_file("records", "record,rule,opened,closed,audit,holds\nA,R,{dates},{holds}\n")
     output = run_command("rules records --today {model.text(case.today.date)}").stdout
-    expect output.cut('\n').0 == "A: {case.verdict(rule)}"
+    expect output.cut_text("As of").0 == "A: {case.verdict(rule)}\n" + case.reasoning("R", rule)
   })
 }
 

@@ -150,3 +150,65 @@ pub fn Case.verdict(self, rule: Rule) -> Text {
 
   "{if last_kept < @today.date { "DESTROY" } else { "KEEP" }}. Disposal date: {date}."
 }
+
+fn Case.is_settled(self, rule: Rule) -> Bool { @awaited(rule).is_empty() }
+
+fn Case.period_text(self, count: Int, unit: Str, whole: Rule, start: Rule) -> Text {
+  is_rounded = unit != "day" and @soonest(whole).2 != @soonest(start).2
+  note = if is_rounded { " (rounded up at a month's end)" } else { "" }
+  "{count} {unit}{if count == 1 { "" } else { "s" }}{note} after"
+}
+
+fn Case.event_text(self, event: Event) -> Text {
+  if @happened(event) is not none { return event.name }
+  expected = @events[Int(event)].map(when => ", expected {text(when.date)}") else ""
+  "{event.name} (hasn't happened{expected})"
+}
+
+// Gives a clause's own words, and the clauses that go below it.
+fn Case.outline(self, rule: Rule) -> (Text, List<Rule>) {
+  match rule {
+    :event(event) => (@event_text(event), [])
+    :days(count, start) => (@period_text(count, "day", rule, start), [start])
+    :months(count, start) => (@period_text(count, "month", rule, start), [start])
+    :years(count, start) => (@period_text(count, "year", rule, start), [start])
+    :cutoff(start) => ("the fiscal cutoff of", [start])
+    :later(a, b, c) => ("the later of", listed(a, b, c))
+    :earlier(a, b, c) => ("the earlier of", listed(a, b, c))
+  }
+}
+
+fn Case.mark(self, branch: Rule, whole: Rule) -> Text {
+  if whole is not :later(_, _, _) | :earlier(_, _, _) { return "" }
+  if whole is :earlier(a, b, c) and not @is_settled(branch) {
+    is_beaten =
+      listed(a, b, c).any(other => @is_settled(other) and @soonest(other) <= @soonest(branch))
+    return if is_beaten { "  <- can't come sooner" } else { "  <- could come first" }
+  }
+
+  if @is_settled(whole) and @soonest(branch) == @soonest(whole) { "  <- decides" } else { "" }
+}
+
+fn Case.steps(self, rule: Rule, indent: Str, mark: Str) -> Text {
+  (words, below) = @outline(rule)
+  certainty = if @is_settled(rule) { "         " } else { " or later" }
+  "  {text(@soonest(rule))}{certainty}  {indent}{words}{mark}\n"
+    + below.map(part => @steps(part, indent + "  ", @mark(part, rule))).join("")
+}
+
+// All that goes below a verdict.
+pub fn Case.reasoning(self, rule_name: Str, rule: Rule) -> Text {
+  var lines = "  Rule \"{rule_name}\" keeps it through:\n" + @steps(rule, "", "")
+  for index, hold in @holds {
+    state = match hold {
+      :absent => continue
+      :open => "hasn't been lifted"
+      :lifted(when) if when.date < @today.date => "was lifted on {text(when.date)}"
+      :lifted(when) => "is in force through {text(when.date)}"
+    }
+
+    lines += "  Hold \"H{index}\" {state}.\n"
+  }
+
+  lines + "\n"
+}
