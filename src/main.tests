@@ -1,6 +1,7 @@
 // These tests run the real main on a simulated machine.
 import server/scenarios { CommandResult, run_command, start_command, write_file }
 import ./model
+import ./office { Office }
 
 const rules = """
   fiscal year ends June 30
@@ -130,19 +131,21 @@ test "a reader that goes away ends the tool with 141" with scenarios {
 
 fn expect_to_match_model(rule: model.Rule, case: model.Case) {
   var source = "fiscal year ends {case.fiscal_year.text}\nrule R: keep until {rule.text()}\n"
-  for event in model.Event.all { source += "event {event.name}\n" }
+  for event in model.Event.all { source += "event {event.title}\n" }
 
   var holds = ""
   for index, hold in case.holds {
-    if hold is not :absent { holds += "H{index};" }
-    if hold is :open { source += "hold H{index}\n" }
-    if hold is :lifted(when) { source += "hold H{index}: lifted {model.text(when.date)}\n" }
+    if hold is not :absent { holds += "{model.hold_names[index]};" }
+    if hold is :open { source += "hold {model.hold_names[index]}\n" }
+    if hold is :lifted(when) {
+      source += "hold {model.hold_names[index]}: lifted {model.text(when.date)}\n"
+    }
   }
 
   dates = case.events.map(event => event.map(when => model.text(when.date)) else "").join(",")
   with_tool(() => {
     write_file("rules", source)
-    write_file("records", "record,rule,opened,closed,audit,holds\nA,R,{dates},{holds}\n")
+    write_file("records", "record,rule,opened,contract ends,audit,holds\nA,R,{dates},\"{holds}\"\n")
     output = run_command("rules records --today {model.text(case.today.date)}").stdout
     expect output.cut_text("As of").0 == "A: {case.verdict(rule)}\n" + case.reasoning("R", rule)
   })
@@ -156,6 +159,21 @@ test "a verdict matches the model's" (rule: model.Rule, case: model.Case) with s
 test "a verdict with no holds matches the model's" (rule: model.Rule, case: model.Case)
     with scenarios {
   expect_to_match_model(rule, model.Case { ..case, holds: [:absent, :absent] })
+}
+
+test "the whole report matches the model's, however the files are laid out" (
+  office: Office,
+  seed: u32,
+  is_brief: Bool,
+) with scenarios {
+  files = office.files(seed)
+  with_tool(() => {
+    write_file("rules", files.rules.contents())
+    write_file("records", files.records.contents())
+    options = "--today {model.text(office.today.date)}{if is_brief { " --brief" } else { "" }}"
+    expect run_command("rules records {options}")
+      == CommandResult { stdout: office.report(is_brief), stderr: office.warnings(files.rules) }
+  })
 }
 
 // Changes one byte of the text, or drops it.

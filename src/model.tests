@@ -62,7 +62,14 @@ pub table When    | date: Date {
 
 pub fn text(date: Date) -> Text { "{date.0}-{date.1.zero_pad(2)}-{date.2.zero_pad(2)}" }
 
-pub type Event = opened | closed | audit
+pub table Event | title: Str {
+  opened        | "opened"
+  closed        | "contract ends"
+  audit         | "audit"
+}
+
+pub const hold_names: List<Text> = ["Smith v. Acme, Inc.", "Tax inquiry"]
+
 pub type Count = Int where 0 <= it <= 3
 
 pub type Rule =
@@ -74,13 +81,13 @@ pub type Rule =
   | later(Rule, Rule, Rule?)
   | earlier(Rule, Rule, Rule?)
 
-fn listed(a: Rule, b: Rule, c: Rule?) -> List<Rule> {
+pub fn listed(a: Rule, b: Rule, c: Rule?) -> List<Rule> {
   if c is some(third) { [a, b, third] } else { [a, b] }
 }
 
 pub fn Rule.text(self) -> Text {
   match self {
-    :event(event) => event.name
+    :event(event) => event.title
     :days(count, start) => "{count} days after {start.text()}"
     :months(count, start) => "{count} months after {start.text()}"
     :years(count, start) => "{count} years after {start.text()}"
@@ -133,7 +140,7 @@ pub fn Case.verdict(self, rule: Rule) -> Text {
     match hold {
       :absent => {}
       :lifted(when) if when.date < @today.date => if when.date > last_kept { last_kept = when.date }
-      :open | :lifted(_) => in_force.push("\"H{index}\"")
+      :open | :lifted(_) => in_force.push("\"{hold_names[index]}\"")
     }
   }
 
@@ -143,7 +150,7 @@ pub fn Case.verdict(self, rule: Rule) -> Text {
 
   date = text(next_day(last_kept))
   var awaited = List<Text>()
-  for event in @awaited(rule) { awaited.push_unique("\"{event.name}\"") }
+  for event in @awaited(rule) { awaited.push_unique("\"{event.title}\"") }
   if not awaited.is_empty() {
     return "WAITING for {awaited.join(", ")}. Soonest disposal date: {date}."
   }
@@ -160,9 +167,9 @@ fn Case.period_text(self, count: Int, unit: Str, whole: Rule, start: Rule) -> Te
 }
 
 fn Case.event_text(self, event: Event) -> Text {
-  if @happened(event) is not none { return event.name }
+  if @happened(event) is not none { return event.title }
   expected = @events[Int(event)].map(when => ", expected {text(when.date)}") else ""
-  "{event.name} (hasn't happened{expected})"
+  "{event.title} (hasn't happened{expected})"
 }
 
 // Gives a clause's own words, and the clauses that go below it.
@@ -207,7 +214,7 @@ pub fn Case.reasoning(self, rule_name: Str, rule: Rule) -> Text {
       :lifted(when) => "is in force through {text(when.date)}"
     }
 
-    lines += "  Hold \"H{index}\" {state}.\n"
+    lines += "  Hold \"{hold_names[index]}\" {state}.\n"
   }
 
   lines + "\n"
