@@ -176,6 +176,44 @@ test "the whole report matches the model's, however the files are laid out" (
   })
 }
 
+type Slip = added | dropped | changed | swapped
+
+fn misspelled(name: Str, slip: Slip, position: u8) -> Text {
+  at = Int(position) % (name.size - 1)
+  (before, first, second, rest) =
+    (name[..at], name[at..at + 1], name[at + 1..at + 2], name[at + 2..])
+  match slip {
+    :added => "{before}{first}z{second}{rest}"
+    :dropped => "{before}{first}{rest}"
+    :changed => "{before}z{second}{rest}"
+    :swapped => "{before}{second}{first}{rest}"
+  }
+}
+
+test "any misspelled name points to its line, and nothing is cleared" (
+  office: Office,
+  seed: u32,
+  is_in_rules: Bool,
+  which: u16,
+  slip: Slip,
+  position: u8,
+) with scenarios {
+  var files = office.files(seed)
+  file_name = if is_in_rules or office.records.is_empty() { "rules" } else { "records" }
+  edit draft = if file_name == "rules" { files.rules } else { files.records }
+  mention = draft.mentions[Int(which) % draft.mentions.size]
+  typo = misspelled(mention.name, slip, position)
+  draft.rewrite(mention, typo)
+
+  message = "unknown {mention.kind} \"{typo}\". Did you mean \"{mention.name}\"?"
+  with_tool(() => {
+    write_file("rules", files.rules.contents())
+    write_file("records", files.records.contents())
+    expect run_command("rules records")
+      == CommandResult { exit_code: 1, stderr: "{file_name}:{mention.line}: {message}\n" }
+  })
+}
+
 // Changes one byte of the text, or drops it.
 fn damaged(text: Str, position: u16, new_byte: u8?) -> Text {
   var bytes = copy text.bytes

@@ -61,12 +61,17 @@ pub fn Office.warnings(self, rules: Draft) -> Text {
   text
 }
 
+// A place where a file refers to a declared name. `line` is where an error about it should point.
+pub data Mention { kind: Text, name: Text, start: Size, end: Size, line: Int }
+
 // A file that's being written.
 pub type Draft {
   rng: random.Rng,
   line_ending: Text,
   text: Text = "",
   hold_lines: List<(Int, Int)> = [],
+  row_line: Int? = none,  // A row's mistakes are reported on the line where it starts.
+  pub readonly mentions: List<Mention> = [],
 }
 
 fn Draft.new(seed: i128) -> Draft {
@@ -87,8 +92,14 @@ fn Draft.add_one_of(edit self, choices: [Str]) {
   @text += choice
 }
 
-fn Draft.add_name(edit self, name: Str) {
+fn Draft.add_name(edit self, kind: Str, name: Str) {
+  start = @text.size
   @add_one_of([name, name.upper_ascii(), name.replace(" ", " \t")])
+  @mentions.push(Mention { kind, name, start, end: @text.size, line: @row_line else @line() })
+}
+
+pub fn Draft.rewrite(edit self, mention: Mention, wording: Str) {
+  @text = "{@text[..mention.start]}{wording}{@text[mention.end..]}"
 }
 
 // Ends a word of a rule, and sometimes its line.
@@ -112,7 +123,7 @@ fn Draft.add_clause(edit self, rule: Rule, is_branch: Bool) {
 
   match rule {
     :event(event) => {
-      @add_name(event.title)
+      @add_name("event", event.title)
       @add_gap()
     }
     :days(count, start) => @add_period(count, "day", start, is_branch)
@@ -192,6 +203,7 @@ fn Draft.add_records(edit self, records: [Record]) {
 
   for index, record in records {
     @add_one_of(["\n", "\n\n", "\n, ,\n"])
+    @row_line = @line()
     for position, column in columns {
       if position > 0 { @text += "," }
       @add_cell(column, "R-{index}", record)
@@ -206,7 +218,7 @@ fn Draft.add_title(edit self, column: Column) {
     :record => @add_one_of(["record", "Record"])
     :rule => @add_one_of(["rule", "RULE"])
     :holds => @add_one_of(["holds", "Holds "])
-    :event(event) => @add_name(event.title)
+    :event(event) => @add_name("event", event.title)
     :comment => @add_one_of(["# audit", "#holds"])
     :unnamed => {}
   }
@@ -215,7 +227,7 @@ fn Draft.add_title(edit self, column: Column) {
 fn Draft.add_cell(edit self, column: Column, id: Str, record: Record) {
   match column {
     :record => @text += id
-    :rule => @add_name(rule_names[record.rule])
+    :rule => @add_name("rule", rule_names[record.rule])
     :holds => @add_holds(record)
     :event(event) => {
       date = record.events[Int(event)].map(when => model.text(when.date)) else ""
@@ -231,7 +243,7 @@ fn Draft.add_holds(edit self, record: Record) {
   for index, name in hold_names {
     if not record.is_under(index) { continue }
     for _ in 0..@rng.between(1, 2) {
-      @add_name(name)
+      @add_name("hold", name)
       @add_one_of([";", " ; ", ";;"])
     }
   }
