@@ -47,6 +47,19 @@ test "periods are in days, months or years" {
     == `1: expected a period such as "7 years", "6 months" or "90 days", but found "` + period + `"`
 }
 
+test "a count is the number that was written" (count: u32, unit: Unit) {
+  expect parsed("keep until {count} {unit.name}s after a")
+    == :after(Period { count, unit }, :event("a"))
+}
+
+test "each number up to twenty can be a word" {
+  words = "zero one two three four five six seven eight nine ten eleven twelve thirteen fourteen "
+    + "fifteen sixteen seventeen eighteen nineteen twenty"
+  for count, word in words.words().list() {
+    expect parsed("keep until {word} years after a") == years(u32(count), :event("a"))
+  }
+}
+
 test "a misspelled event is reported on its own line" {
   expect refusal("keep until the later of\n  a and\n  2 years after the\n  adit\n  and b")
     == `4: unknown event "adit". Did you mean "audit"?`

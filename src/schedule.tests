@@ -50,6 +50,18 @@ test "there's one fiscal year, which ends on a real day" {
     == ["2: the fiscal year is already defined"]
 }
 
+test "the fiscal year can end on any day of a leap year" {
+  months = "January February March April May June July August September October November December"
+  month = each(1..=12)
+  name = months.words().list()[month - 1]
+  last_day = [31, 29, 31, 30, 31, 30, 31, 31, 30, 31, 30, 31][month - 1]
+  for number in 1..=last_day {
+    expect parse("fiscal year ends {name} {number}").year_end == YearEnd { month, day: number }
+  }
+
+  expect parse("fiscal year ends {name} {last_day + 1}") fails _
+}
+
 test "a hold is only lifted by a clear statement" {
   expect errors("hold a: lifted 2025-02-30")
     == [`1: expected a date such as 2026-09-30, but found "2025-02-30"`]
