@@ -9,7 +9,7 @@
 //
 // A later-of or earlier-of clause inside another needs parentheses, since a reader couldn't
 // otherwise tell which of them the next "and" belongs to.
-part syntax
+part specs/grammar
 
 import ./calendar { Period, Unit, YearEnd }
 import ./clauses { Branches, Clause }

@@ -1,4 +1,6 @@
 // Reads a rules file, whose statements may come in any order.
+part specs/schedule
+
 import time
 import ./calendar { YearEnd }
 import ./clauses { Clause }
@@ -21,55 +23,6 @@ pub data Schedule {
 pub type FixedColumn = record | rule | holds
 
 type Keyword = fiscal | event | hold | rule
-
-// Whether the schedule has what the statement declares. A rule is read later.
-spec fn Schedule.has_declaration(self, statement: Statement, key: Text) -> Bool {
-  (some(keyword), name) = split_heading(statement) else return false
-  match keyword {
-    :fiscal => @year_end is some(year_end) and gives_year_end(statement, year_end)
-    :event => @events.at_key(key) == name
-    :hold => @holds.at_key(key) is some(hold)
-      and hold.name == name
-      and gives_lifting(statement.body, hold.lifted)
-    :rule => true
-  }
-}
-
-spec fn Schedule.has_rule(self, statement: Statement) -> Bool {
-  (some(:rule), name) = split_heading(statement) else return true
-  @rules.meaning(name) is some(rule)
-    and rule.name == name
-    and grammar.is_rule(statement.body, rule.clause, @vocabulary())
-}
-
-spec fn gives_year_end(statement: Statement, year_end: YearEnd) -> Bool {
-  [_fiscal, _year, _ends, first, second] =
-    Words.new(statement.heading, statement.line).tokens else return false
-  year_end == (year_end_of(first.text, second.text) else year_end_of(second.text, first.text))
-}
-
-spec fn Schedule.has_name(self, keyword: Keyword, key: Text) -> Bool {
-  match keyword {
-    :fiscal => false
-    :event => @events.at_key(key) is not none
-    :hold => @holds.at_key(key) is not none
-    :rule => @rules.at_key(key) is not none
-  }
-}
-
-spec fn declares(statement: Statement, keyword: Keyword, key: Text) -> Bool {
-  (first_word, name) = split_heading(statement)
-  first_word == keyword and names.key(name) == key
-}
-
-// A hold is only lifted if its statement goes on with just "lifted" and a date.
-spec fn gives_lifting(words: Words, lifted: calendar.Day?) -> Bool {
-  if words.at >= words.tokens.size { return lifted is none }
-  words.tokens.size == words.at + 2
-    and statements.has_word(words.tokens, words.at, "lifted")
-    and time.Date.parse(words.tokens[words.at + 1].text) is some(date)
-    and lifted == date.day_number()
-}
 
 fn Schedule.vocabulary(self) -> grammar.Vocabulary {
   grammar.Vocabulary { events: @events, year_end: @year_end }
@@ -137,8 +90,6 @@ pub fn parse(source: Str) -> Schedule {
   schedule
 }
 
-fn key_of(statement: Statement) -> Text { names.key(split_heading(statement).1) }
-
 fn split_heading(statement: Statement) -> (Keyword?, Str) {
   (first_word, rest) = statement.heading.cut(' ')
   (Keyword.from_name(first_word.lower_ascii()), rest else "")
@@ -146,6 +97,8 @@ fn split_heading(statement: Statement) -> (Keyword?, Str) {
 
 fn Schedule.add_declaration(edit self, statement: Statement) {
   claim if succeeds { @has_declaration(statement, key_of(statement)) }
+
+  // What was declared before stays as it was, and nothing else is added.
   claim old @year_end is none or @year_end == old @year_end
   claim every key: Text {
     ((old self).events.at_key(key) is none or @events.at_key(key) == (old self).events.at_key(key))

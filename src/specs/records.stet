@@ -1,0 +1,84 @@
+// For claims: what it means for records to be those of a file.
+part of records
+
+// How many times to ask for a row to reach the end of a file, and what its columns are.
+spec data Layout { steps: Int, columns: List<Column> }
+
+// Whether the records are those of the file's rows, in order and to its end.
+spec fn is_whole_file(records: [Record], source: Str, layout: Layout, policy: Schedule) -> Bool {
+  csv_rows.reading_after(source, layout.steps) is some(file)
+    and file.is_done
+    and is_header_of(file.header.cells, layout.columns, policy)
+    and are_read_from(records, file.rows, layout.columns, policy)
+}
+
+spec fn are_read_from(records: [Record], rows: [Row], columns: [Column], policy: Schedule) -> Bool {
+  records.size == rows.size
+    and every i, record in records { is_read_from(record, rows[i].cells, columns, policy) }
+}
+
+// Whether each column is what its title says, none is repeated and none that's needed is missing.
+spec fn is_header_of(header: [Text], columns: [Column], policy: Schedule) -> Bool {
+  header.size == columns.size
+    and (every i, column in columns { is_title_of(names.tidy(header[i]), column, policy) })
+    and has_no_repeats(columns)
+    and columns.has(:fixed(:record))
+    and columns.has(:fixed(:rule))
+    and (columns.has(:fixed(:holds)) or policy.holds.is_empty())
+}
+
+spec fn is_title_of(title: Str, column: Column, policy: Schedule) -> Bool {
+  match column {
+    :fixed(fixed) => names.key(title) == fixed.name
+    :event(event) => policy.events.meaning(title) == event
+    :comment => title.starts_with("#")
+    :unnamed => title.is_empty()
+  }
+}
+
+// Whether no column that's read is there twice, where one cell could override the other.
+spec fn has_no_repeats(columns: [Column]) -> Bool {
+  every j in 0..columns.size {
+    every i in 0..j {
+      columns[i] != columns[j] or columns[i] is :comment | :unnamed
+    }
+  }
+}
+
+// Whether the record has all that the row says, and nothing else.
+spec fn is_read_from(record: Record, row: [Text], columns: [Column], policy: Schedule) -> Bool {
+  opaque
+
+  row.size == columns.size
+    and (every i, column in columns { has_cell(record, column, names.tidy(row[i]), policy) })
+    and (every event, _ in record.dates { columns.has(:event(event)) })
+    and (record.holds.is_empty() or columns.has(:fixed(:holds)))
+}
+
+spec fn has_cell(record: Record, column: Column, cell: Str, policy: Schedule) -> Bool {
+  match column {
+    :fixed(:record) => record.id == cell
+    :fixed(:rule) => policy.rules.meaning(cell) is some(rule) and identical(record.rule, rule)
+    :fixed(:holds) => lists_holds(cell, record.holds, policy)
+    :event(event) => gives_date(cell, record.dates.get(event))
+    :comment => true
+    :unnamed => cell.is_empty()
+  }
+}
+
+spec fn gives_date(cell: Str, day: calendar.Day?) -> Bool {
+  if cell.is_empty() { return day is none }
+  time.Date.parse(cell) is some(date) and day == date.day_number()
+}
+
+// Whether each name in the cell is one of the holds, and each of the holds is named.
+spec fn lists_holds(cell: Str, holds: [Hold], policy: Schedule) -> Bool {
+  (every name in cell.split(';') { is_among(name, holds, policy) }) and every hold in holds {
+    any name in cell.split(';') { policy.holds.meaning(name.trim()) == hold }
+  }
+}
+
+// No hold has a blank name, so a stray semicolon names none.
+spec fn is_among(name: Str, holds: [Hold], policy: Schedule) -> Bool {
+  name.is_blank() or policy.holds.meaning(name.trim()) is some(hold) and holds.has(hold)
+}
