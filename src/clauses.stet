@@ -78,6 +78,8 @@ proof fn delay_never_hastens(clause: Clause, early: History, late: History) {
     :event(_) => {}
     :after(period, start) => {
       delay_never_hastens(start, early, late)
+
+      // A period keeps two days in order.
       calendar.later_start_never_ends_sooner(
         period,
         day_in_hindsight(start, early),
@@ -243,9 +245,7 @@ pub proof fn awaited_events_decide_the_day(
   claim day_in_hindsight(clause, one) == day_in_hindsight(clause, other)
 
   match clause {
-    :event(name) => {
-      prove waits_for(clause, name, dates, today) or one.day_of(name) == other.day_of(name)
-    }
+    :event(_) => {}
     :after(_, start) | :cutoff(_, start) =>
       awaited_events_decide_the_day(start, dates, today, one, other)
     :later_of(branches) => {
@@ -279,6 +279,7 @@ pub proof fn awaited_events_decide_the_day(
             and day_in_hindsight(branch, other) == day_in_hindsight(branch, soonest)
         }
       } by {
+        // A settled branch has the same day in both histories.
         settled_day_stays(branch, dates, today, one)
         settled_day_stays(branch, dates, today, other)
       }

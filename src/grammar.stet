@@ -123,11 +123,9 @@ fn read_branches(edit words: Words, vocabulary: Vocabulary) -> Branches {
   var branches: List<Clause> = [read_clause(edit words, vocabulary)]
   while eat_separator(edit words) {
     invariant words.tokens == old words.tokens and words.at > old words.at
+
+    // The branches so far account for all the words so far.
     invariant source.lists(branches, old words.at + 1, words.at)
-    invariant words.at <= words.tokens.size
-    invariant every event: Text {
-      if any branch in branches { clauses.mentions(branch, event) } { vocabulary.declares(event) }
-    }
 
     branches.push(read_clause(edit words, vocabulary))
   }
@@ -156,14 +154,10 @@ fn read_phrase(edit words: Words) -> Text {
 
   var phrase = List<Text>()
   while not reserved.any(word => words.is_next(word)) and words.next() is some(word) {
-    invariant words.tokens == old words.tokens and words.at >= old words.at
     invariant phrase.size == words.at - old words.at
     invariant words.at == old words.at
       or words.at <= words.tokens.size
         and phrase == words.tokens[old words.at..words.at].map(token => token.text)
-    invariant every at in old words.at..words.at {
-      not reserved.any(other => statements.has_word(words.tokens, at, other))
-    }
 
     phrase.push(word)
   }

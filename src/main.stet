@@ -61,7 +61,6 @@ fn write_report(all: [Record], today: Day, is_brief: Bool, add: fn([u8]) fails i
 
   var tally = report.Tally.new()
   for index, record in all {
-    invariant report.headline.calls.size == index
     invariant is_count_of(tally, all[..index], today)
 
     verdict = disposal.decide(record.rule.clause, record.dates, record.holds, today)

@@ -122,7 +122,6 @@ fn read_header(
 
   var columns = List<Column>()
   for index, title in header {
-    invariant every problem in found { (old found).has(problem) or problem.line == line }
     invariant if found.is_empty() {
       columns.size == index
         and has_no_repeats(columns)

@@ -67,7 +67,6 @@ pub fn parse(source: Str) -> Schedule {
   problems.fail_if_any(found)
 
   vocabulary = schedule.vocabulary()
-  spec declared = schedule
   for index, statement in all {
     invariant every keyword: Keyword {
       every key: Text {
@@ -77,7 +76,6 @@ pub fn parse(source: Str) -> Schedule {
       }
     }
 
-    invariant identical(schedule, Schedule { ..declared, rules: schedule.rules })
     invariant if found.is_empty() {
       every done in all[..index] { schedule.has_rule(done) }
     }

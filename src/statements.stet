@@ -108,11 +108,7 @@ pub fn Words.expect_phrase(edit self, phrase: Str) {
   }
 
   for word in phrase.words() {
-    invariant @tokens == old @tokens and @at >= old @at
     invariant @at - old @at <= wanted.size and _rest.remaining() == wanted[@at - old @at..]
-    invariant every i in 0..@at - old @at {
-      @tokens.get(old @at + i) is some(token) and token.text.equals_no_case_ascii(wanted[i])
-    }
 
     if not @eat(word) { fail @expected("\"{phrase}\"") }
   }
