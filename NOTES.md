@@ -12,6 +12,8 @@
 4. Month ends, leap days and cutoffs never shorten the time that a record is kept.
 5. A record that's certainly due, and has no hold, is cleared.
 6. A misspelled name is an error that points to its line, and while there's an error no record is cleared.
+7. Nothing in either file is lost on its way to a verdict: no branch of a rule, and no row, date or hold.
+8. A waiting record lists every event that could change its date.
 
 ## Other rules
 - A hold has no start date. It's in force from when it's in the schedule, whatever `--today` says.

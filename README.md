@@ -82,16 +82,47 @@ Each other column is an event, with dates as YYYY-MM-DD. An event hasn't happene
 blank or after today.
 
 ## What's proved, and what's tested
-These are proved of the decision, for any rule, dates and holds that it's given:
+**Proved of the decision,** for any rule, dates and holds:
 - A record is cleared exactly when each of its holds was lifted before today, and its time has run
   out whenever its pending events turn out to happen, or if they never do.
 - A disposal date is the first day past both the rule's date and the holds, and no pending event
-  can change it. A waiting record's rule can't allow disposal before its soonest date.
+  can change it. A waiting record's soonest date is the one that it would get if its pending events
+  all happened today. Nothing can bring it forward.
 - A later-of clause waits for all its branches. An earlier-of clause is settled exactly when no
   pending branch could come sooner than a settled one.
-- A waiting record is waiting for at least one event, and only for events that haven't happened.
+- A waiting record awaits at least one event. It awaits exactly the pending events that its rule
+  names, apart from those in branches that can't come before a settled one. No other event can
+  change its date.
 - Periods and cutoffs give the dates described above, and a later start never gives an earlier end.
 
-Reading the two files is only tested, and that includes catching misspellings and attaching each
-hold to its records. So are finding today's date and wording the report. The tests compare the whole
-command's verdicts with a separate, plain model's, on generated rules and records.
+**Proved of any schedule that's accepted,** once it has been split into statements and words:
+- Each statement takes effect, none overrides another, and no event, hold or rule is made up.
+- Every word of a rule is accounted for by the table above, so no branch, period or cutoff is lost,
+  added or misplaced. A rule names only declared events.
+- A hold is lifted only if its statement says `lifted` and a date, and then on that date.
+
+**Proved of any records file that's accepted,** once the CSV library has split it into cells:
+- Each row that isn't blank becomes one record, in order, and no two records have the same name.
+- A record has just its row's rule, holds and dates. Each date goes to the event in its column's
+  title, and every rule, hold and event that's named was declared.
+
+**Proved of the command:**
+- No report is printed unless both files were accepted.
+- Each record gets one verdict, from its own rule, dates and holds, as of `--today` if that's given.
+  The closing counts are those of the verdicts.
+
+**Only tested:**
+- That valid files are accepted. The proofs of the readers would hold if they refused everything.
+- Splitting a schedule into statements and words, with its comments and indented lines, and reading
+  the number and unit of a period and the day that ends the fiscal year.
+- Which spellings count as the same name. The proofs use the program's own rule for that.
+- The line that an error points to, and its wording. That an undeclared name is refused is proved.
+- Putting verdicts and counts into words and printing them, the reasoning below each verdict, the
+  warning about unused holds, and finding the computer's date.
+
+The tests generate schedules and records, write them out with statements and columns in any order
+and in varied wording, and compare all of the command's output with that of a separate, plain
+model. They also misspell a name anywhere in those files, and expect an error on its line.
+
+The proofs are about runs that finish, and rely on the libraries that read CSV, dates and Unicode.
+The limit on nesting is checked at run time, and test/large.sh runs the deepest rules.
