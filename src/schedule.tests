@@ -73,6 +73,11 @@ test "a hold is only lifted by a clear statement" {
   expect errors("hold a\nhold A: lifted 2025-01-01") == [`2: the hold "A" is already on line 1`]
 }
 
+test "a hold isn't lifted by what's left of the next one" {
+  expect errors("hold Acme\n# hold Tax:\n  lifted 2020-01-01")
+    == [`3: this line continues the hold "Acme", which needs a colon after its name to be lifted`]
+}
+
 test "a name that couldn't be used is refused" {
   expect errors("event Holds")
     == [`1: "Holds" is a column of the records file, so it can't be an event`]
