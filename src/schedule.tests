@@ -78,6 +78,31 @@ test "a hold isn't lifted by what's left of the next one" {
     == [`3: this line continues the hold "Acme", which needs a colon after its name to be lifted`]
 }
 
+// Any way to write a hold, right or wrong, with each part on the same line or the next.
+fn any_hold(name: Str, date: Str) -> Text {
+  start = "hold {name}{each("", ":")}"
+  if each(true, false) { return start }
+  "{start}{each(" ", "\n  ")}lifted{each(" ", "\n  ")}{date}"
+}
+
+fn liftings(source: Str) -> Map<Text, calendar.Day?>? {
+  schedule = parse(source) catch _ { return none }
+  var found = Map<Text, calendar.Day?>()
+  schedule.holds.each_declared((hold, _) => { found[hold.name] = hold.lifted })
+  found
+}
+
+test "losing a line of a valid schedule never lifts a hold, or changes its date" {
+  source = "{any_hold("A", "2020-01-01")}\n{any_hold("B", "2010-01-01")}"
+  before = liftings(source) else return
+  lines = source.lines()
+  for lost, _ in lines {
+    rest = lines[..lost].join("\n") + each("\n", "\n# gone\n") + lines[lost + 1..].join("\n")
+    after = liftings(rest) else continue
+    for name, lifted in after { expect lifted is none or lifted == before[name] }
+  }
+}
+
 test "a name that couldn't be used is refused" {
   expect errors("event Holds")
     == [`1: "Holds" is a column of the records file, so it can't be an event`]
