@@ -17,6 +17,7 @@
 
 ## Other rules
 - A hold has no start date. It's in force from when it's in the schedule, whatever `--today` says.
+- A hold has a colon after its name if it's lifted, and otherwise has none. Anything else is an error.
 - If the schedule has any hold, the records file needs a `holds` column.
 - A hold that's in force and that no record names gets a warning, and the exit code stays 0.
 - An event that has no column hasn't happened, for any record.

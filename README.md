@@ -99,7 +99,7 @@ blank or after today.
 - Each statement takes effect, none overrides another, and no event, hold or rule is made up.
 - Every word of a rule is accounted for by the table above, so no branch, period or cutoff is lost,
   added or misplaced. A rule names only declared events.
-- A hold is lifted only if its statement says `lifted` and a date, and then on that date.
+- A hold is lifted only if its statement has a colon, `lifted` and a date, and then on that date.
 
 **Proved of any records file that's accepted,** once the CSV library has split it into cells:
 - Each row that isn't blank becomes one record, in order, and no two records have the same name.

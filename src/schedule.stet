@@ -177,13 +177,22 @@ fn Schedule.add_hold(edit self, name: Str, statement: Statement) {
     }
   }
 
-  @holds.declare(name, statement.line, Hold { name, lifted: read_lifting(statement.body) })
+  @holds.declare(name, statement.line, Hold { name, lifted: read_lifting(name, statement) })
 }
 
-fn read_lifting(take words: Words) -> calendar.Day? {
-  claim if succeeds { gives_lifting(words, result) }
+// A hold has a colon just when it's lifted. So if its first line is lost, the hold above can't take
+// its "lifted" line.
+fn read_lifting(name: Str, statement: Statement) -> calendar.Day? {
+  claim if succeeds { gives_lifting(statement, result) }
 
-  if words.is_at_end() { return none }
+  var words = statement.body
+  if not statement.has_colon {
+    if words.is_at_end() { return none }
+    fail Problem {
+      line: words.line(),
+      message: "this line continues the hold \"{name}\", which needs a colon after its name to be lifted",
+    }
+  }
 
   words.expect_phrase("lifted")
   not_a_date = words.expected("a date such as 2026-09-30")

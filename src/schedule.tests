@@ -65,6 +65,7 @@ test "the fiscal year can end on any day of a leap year" {
 test "a hold is only lifted by a clear statement" {
   expect errors("hold a: lifted 2025-02-30")
     == [`1: expected a date such as 2026-09-30, but found "2025-02-30"`]
+  expect errors("hold a:") == [`1: expected "lifted", but the statement ends here`]
   expect errors("hold a: lifted")
     == ["1: expected a date such as 2026-09-30, but the statement ends here"]
   expect errors("hold a: placed 2025-01-01") == [`1: expected "lifted", but found "placed"`]

@@ -9,7 +9,7 @@ pub type Words { pub readonly tokens: List<Token> = [], pub readonly at: Size = 
 
 // The heading is a statement's first line as far as a colon. The body is the rest of that line, and
 // the indented lines below it.
-pub data Statement { line: Int, heading: Text, body: Words }
+pub data Statement { line: Int, heading: Text, has_colon: Bool, body: Words }
 
 // These end a line too, since an editor may show them that way and a comment would swallow them.
 const line_breaks: List<Text> = ["\r\n", "\r", "\u{b}", "\u{85}", "\u{2028}", "\u{2029}"]
@@ -37,6 +37,7 @@ pub fn split(source: Str) -> List<Statement> {
       statements.push(Statement {
         line,
         heading: heading.trim(),
+        has_colon: rest is not none,
         body: Words.new(rest else "", line),
       })
     }

@@ -10,7 +10,7 @@ spec fn Schedule.has_declaration(self, statement: Statement, key: Text) -> Bool 
     :event => @events.at_key(key) == name
     :hold => @holds.at_key(key) is some(hold)
       and hold.name == name
-      and gives_lifting(statement.body, hold.lifted)
+      and gives_lifting(statement, hold.lifted)
     :rule => true
   }
 }
@@ -42,9 +42,10 @@ spec fn declares(statement: Statement, keyword: Keyword, key: Text) -> Bool {
   first_word == keyword and names.key(name) == key
 }
 
-// A hold is only lifted if its statement goes on with just "lifted" and a date.
-spec fn gives_lifting(words: Words, lifted: calendar.Day?) -> Bool {
-  if words.at >= words.tokens.size { return lifted is none }
+// A hold is only lifted if its statement goes on with just a colon, "lifted" and a date.
+spec fn gives_lifting(statement: Statement, lifted: calendar.Day?) -> Bool {
+  words = statement.body
+  if not statement.has_colon { return words.at >= words.tokens.size and lifted is none }
   words.tokens.size == words.at + 2
     and statements.has_word(words.tokens, words.at, "lifted")
     and time.Date.parse(words.tokens[words.at + 1].text) is some(date)
