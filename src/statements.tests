@@ -33,3 +33,8 @@ test "a missing word is reported on the line where it should be" {
   expect body.expected("more")
     == Problem { line: 3, message: "expected more, but the statement ends here" }
 }
+
+test "a comment doesn't swallow the branch after a page break" {
+  expect outline("rule r: later of a, b # note\u{c}  and c\nhold")
+    == ["1 rule r: later@1 of@1 a@1 ,@1 b@1 and@1 c@1", "2 hold:"]
+}
