@@ -1,3 +1,5 @@
+import unicode
+
 // Shows each statement as "line heading: word@line ...".
 fn outline(source: Str) -> List<Text> {
   split(source).map(statement => {
@@ -37,4 +39,14 @@ test "a missing word is reported on the line where it should be" {
 test "a comment doesn't swallow the branch after a page break" {
   expect outline("rule r: later of a, b # note\u{c}  and c\nhold")
     == ["1 rule r: later@1 of@1 a@1 ,@1 b@1 and@1 c@1", "2 hold:"]
+}
+
+test "a comment ends at any white space but a tab or a space" {
+  for code in 0..=0xffff {
+    character = Char.of(u32(code)) else continue
+    if not character.is_space() { continue }
+
+    stays_on_line = character == '\t' or unicode.category(character) == :space_separator
+    expect split("# note{character}hold").is_empty() == stays_on_line
+  }
 }
