@@ -24,7 +24,7 @@
 - Every row has as many cells as the header. Blank rows are skipped, and a column with no title has to be empty.
 - Names that differ only in case, spacing or invisible characters are the same name, for records too.
 - An event's name can't be `record`, `rule` or `holds`, start with `the`, end with a full stop, or contain a comma, a parenthesis, `and`, `after`, `cutoff`, `earlier` or `later`. A hold's can't contain `;`. No name in the schedule can contain `:` or `#`.
-- In the schedule, a lone CR, a vertical tab and Unicode's line and paragraph breaks each end a line, and so a comment.
+- In the schedule, a lone CR, a vertical tab and Unicode's line and paragraph breaks each end a line, and so a comment. So does a form feed, which doesn't add to the line numbers.
 - A cutoff is an error unless the schedule defines the fiscal year. `February 28` means just that day, so in a leap year February 29 starts the next fiscal year.
 - Periods are applied one at a time, so `1 month after 1 month after` may be later than `2 months after`.
 - A date past 9999-12-31 is shown as "after 9999", and never arrives.

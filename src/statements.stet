@@ -14,17 +14,22 @@ pub data Statement { line: Int, heading: Text, has_colon: Bool, body: Words }
 // These end a line too, since an editor may show them that way and a comment would swallow them.
 const line_breaks: List<Text> = ["\r\n", "\r", "\u{b}", "\u{85}", "\u{2028}", "\u{2029}"]
 
-fn with_plain_line_breaks(source: Str) -> Text {
+// A page break ends a line as well, but editors don't count it, so the next has the same number.
+fn numbered_lines(source: Str) -> List<(Int, Text)> {
   var text = Text(source.trim_prefix("\u{feff}"))
   for line_break in line_breaks { text = text.replace(line_break, "\n") }
-  text
+
+  var lines = List<(Int, Text)>()
+  for index, line in text.lines() {
+    for part in line.split('\u{c}') { lines.push((index + 1, part)) }
+  }
+
+  lines
 }
 
 pub fn split(source: Str) -> List<Statement> {
-  text = with_plain_line_breaks(source)
   var statements = List<Statement>()
-  for index, whole_line in text.lines() {
-    line = index + 1
+  for (line, whole_line) in numbered_lines(source) {
     (code, _) = whole_line.cut('#')
     content = names.tidy(code)
     if content.is_empty() { continue }
