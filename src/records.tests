@@ -40,6 +40,15 @@ test "an invisible character doesn't give a held record a second row" {
     == ["3: the record \"A\u{200b}\" is already on line 2"]
 }
 
+test "a control character doesn't give a held record a second row" {
+  expect errors("record,rule,holds\nA,Files,\"Acme, Inc.\"\nA\u{1f},Files,")
+    == ["3: the record \"A\u{1f}\" is already on line 2"]
+}
+
+test "a record's name can't be just a direction mark" {
+  expect errors("record,rule,holds\n\u{200e},Files,") == ["2: the record needs a name"]
+}
+
 test "each bad row is reported" {
   expect errors("""
     record,rule,closed,holds,
