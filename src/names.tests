@@ -26,6 +26,26 @@ test "invisible characters don't matter" {
   expect events().find("{invisible} con{invisible}tract ends", 9) == 10
 }
 
+test "a character makes a different name just if it can be seen" {
+  set_time_limit(120s)
+  for code in 0..=0x10ffff {
+    character = Char.of(u32(code)) else continue
+    if unicode.category(character) is :unassigned | :private_use { continue }
+
+    is_seen = unicode.is_printable(character)
+      and not character.is_space()
+      and not unicode.is_default_ignorable(character)
+    expect (key("1{character}") != key("1")) == is_seen
+
+    var names = declaring<Int>("record")
+    if is_seen {
+      expect names.declare("{character}", 1, 0) succeeds
+    } else {
+      expect names.declare("{character}", 1, 0) fails Problem { line: 1, .. }
+    }
+  }
+}
+
 test "a misspelling is refused, with the nearest name as a hint" {
   typo = each("contract edns", "contract_ends", "contracts end")
   expect events().find(typo, 9) fails Problem {
