@@ -22,7 +22,7 @@
 - A hold that's in force and that no record names gets a warning, and the exit code stays 0.
 - An event that has no column hasn't happened, for any record.
 - Every row has as many cells as the header. Blank rows are skipped, and a column with no title has to be empty.
-- Names that differ only in case, spacing or invisible characters are the same name, for records too.
+- Names that differ only in case, spacing or invisible characters are the same name, for records too. Control characters are invisible, and a name needs something that isn't.
 - An event's name can't be `record`, `rule` or `holds`, start with `the`, end with a full stop, or contain a comma, a parenthesis, `and`, `after`, `cutoff`, `earlier` or `later`. A hold's can't contain `;`. No name in the schedule can contain `:` or `#`.
 - In the schedule, a lone CR, a vertical tab and Unicode's line and paragraph breaks each end a line, and so a comment. So does a form feed, which doesn't add to the line numbers.
 - A cutoff is an error unless the schedule defines the fiscal year. `February 28` means just that day, so in a leap year February 29 starts the next fiscal year.

@@ -25,13 +25,18 @@ pub fn tidy(text: Str) -> Text {
   tidied
 }
 
-// Two names that look the same have to be the same, or a record could have two rows.
+fn is_invisible(character: Char) -> Bool {
+  unicode.is_default_ignorable(character)
+    or unicode.category(character) is :control | :format and not character.is_space()
+}
+
+// Names that differ only in what can't be seen are the same, or a record could have two rows.
 pub fn key(name: Str) -> Text {
-  if name.is_ascii() { return unicode.name_key(tidy(name)) }
+  if name.bytes.all(byte => byte is ' '..='~') { return unicode.name_key(tidy(name)) }
 
   var visible = ""
   for character in name.chars {
-    if not unicode.is_default_ignorable(character) { visible.push_char(character) }
+    if not is_invisible(character) { visible.push_char(character) }
   }
 
   unicode.name_key(tidy(visible))
@@ -55,19 +60,23 @@ pub fn declaring<T>(kind: Str) -> Names<T> {
 
 pub fn Names.declare(edit self, name: Str, line: Int, take value: T) {
   // A name is declared once, and nothing that's declared later changes what it means.
-  claim fails == (name.is_blank() or (old self).meaning(name) is not none)
+  claim fails == (name.is_blank() or key(name).is_empty() or (old self).meaning(name) is not none)
   claim if fails problem { problem.line == line and identical(self, old self) }
   claim if succeeds { @meaning(name) is some(found) and identical(found, value) }
   claim every other: Text {
     other == key(name) or identical(@at_key(other), (old self).at_key(other))
   }
 
-  if name.is_blank() { fail Problem { line, message: "the {@kind} needs a name" } }
-  if @by_key.get(key(name)) is some(first) {
+  new_key = key(name)
+  if name.is_blank() or new_key.is_empty() {
+    fail Problem { line, message: "the {@kind} needs a name" }
+  }
+
+  if @by_key.get(new_key) is some(first) {
     fail Problem { line, message: "the {@kind} \"{name}\" is already on line {first.line}" }
   }
 
-  @by_key[key(name)] = Entry { name, line, value }
+  @by_key[new_key] = Entry { name, line, value }
 }
 
 pub fn Names.is_empty(self) -> Bool {
