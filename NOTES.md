@@ -30,3 +30,4 @@
 - A date past 9999-12-31 is shown as "after 9999", and never arrives.
 - Clauses and parentheses nest up to 1,000 levels in all, which keeps the stack from overflowing.
 - Mistakes are reported in stages: the schedule's declarations, its rules, the records' header, and then the rows. Each statement or row reports its first.
+- Every mistake of a stage is listed, but only the first 100 get a "Did you mean".

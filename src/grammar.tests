@@ -1,16 +1,24 @@
 const june = YearEnd { month: 6, day: 30 }
 
-fn parsed(text: Str, year_end: YearEnd? = june) -> Clause {
+fn declared_events() -> Names<Text> {
   var events = names.declaring<Text>("event")
   for name in ["a", "b", "c", "contract ends", "audit", "30 day notice"] {
     events.declare(name, 1, name)
   }
 
-  read_rule(statements.split("rule r: {text}")[0].body, Vocabulary { events, year_end })
+  events
+}
+
+fn parsed(text: Str, year_end: YearEnd? = june) -> Clause {
+  vocabulary = Vocabulary { events: declared_events(), year_end }
+  read_rule(statements.split("rule r: {text}")[0].body, vocabulary)
 }
 
 fn refusal(text: Str, year_end: YearEnd? = june) -> Text {
-  _ = parsed(text, year_end) catch problem { return "{problem.line}: {problem.message}" }
+  _ = parsed(text, year_end) catch problem {
+    return "{problem.line}: {problem.message}{declared_events().hint(problem)}"
+  }
+
   "accepted"
 }
 

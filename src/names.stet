@@ -1,6 +1,6 @@
 // The names of events, rules and holds, which match whatever their case and spacing.
 import unicode
-import ./problems { Problem }
+import ./problems { Problem, UnknownName }
 
 spec fn without_spaces(text: Str) -> [Char] {
   text.chars.remaining().filter(character => not character.is_space())
@@ -97,22 +97,31 @@ pub fn Names.find(self, name: Str, line: Int) -> read T {
     fails problem and problem.line == line
   }
 
-  wanted = key(name)
-  if @by_key.get(wanted) is some(entry) { return entry.value }
+  if @by_key.get(key(name)) is some(entry) { return entry.value }
 
-  hint = if closest(wanted, @by_key.keys()) is some(near) {
-    ". Did you mean \"{@by_key[near].name}\"?"
-  } else {
-    ""
+  fail Problem {
+    line,
+    message: "unknown {@kind} \"{name}\"",
+    unknown: UnknownName { kind: @kind, name },
+  }
+}
+
+// What to add to the message if it's about a near miss of one of these names. It searches them all.
+pub fn Names.hint(self, problem: Problem) -> Text {
+  if problem.unknown is some(unknown)
+      and unknown.kind == @kind
+      and closest(key(unknown.name), @by_key.keys()) is some(near) {
+    return ". Did you mean \"{@by_key[near].name}\"?"
   }
 
-  fail Problem { line, message: "unknown {@kind} \"{name}\"{hint}" }
+  ""
 }
 
 fn closest(typed: Str, known: [Text]) -> Text? {
   letters = typed.char_list()
   most_edits = max(letters.size / 3, 1)
-  best = try known.min_by(name => edit_distance(letters, name.char_list()))
+  in_reach = known.filter(name => (name.char_count() - letters.size).abs() <= most_edits)
+  best = try in_reach.min_by(name => edit_distance(letters, name.char_list()))
   if edit_distance(letters, best.char_list()) <= most_edits { best } else { none }
 }
 

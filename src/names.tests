@@ -46,15 +46,19 @@ test "a character makes a different name just if it can be seen" {
   }
 }
 
-test "a misspelling is refused, with the nearest name as a hint" {
-  typo = each("contract edns", "contract_ends", "contracts end")
-  expect events().find(typo, 9) fails Problem {
-    line: 9,
-    message: "unknown event \"{typo}\". Did you mean \"Contract ends\"?",
+fn refusal(name: Str) -> Text {
+  _ = events().find(name, 9) catch problem {
+    return "{problem.line}: {problem.message}{events().hint(problem)}"
   }
 
+  "accepted"
+}
+
+test "a misspelling is refused, with the nearest name as a hint" {
+  typo = each("contract edns", "contract_ends", "contracts end")
+  expect refusal(typo) == "9: unknown event \"{typo}\". Did you mean \"Contract ends\"?"
   expect events().find("adiut", 9) fails Problem { line: 9, .. }
-  expect events().find("merger", 9) fails Problem { line: 9, message: `unknown event "merger"` }
+  expect refusal("merger") == `9: unknown event "merger"`
 }
 
 test "a name can't be blank or declared twice" {
@@ -62,9 +66,14 @@ test "a name can't be blank or declared twice" {
   expect names.declare("AUDIT", 5, 0) fails Problem {
     line: 5,
     message: `the event "AUDIT" is already on line 2`,
+    unknown: none,
   }
 
-  expect names.declare("", 5, 0) fails Problem { line: 5, message: "the event needs a name" }
+  expect names.declare("", 5, 0) fails Problem {
+    line: 5,
+    message: "the event needs a name",
+    unknown: none,
+  }
 }
 
 expect edit_distance("kitten".char_list(), "sitting".char_list()) == 3

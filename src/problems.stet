@@ -1,6 +1,9 @@
 // Mistakes in the user's files.
 
-pub data Problem { line: Int, message: Text }
+pub data Problem { line: Int, message: Text, unknown: UnknownName? = none }
+
+// A name that was used as an event, a hold or a rule, and that isn't one.
+pub data UnknownName { kind: Text, name: Text }
 
 // All that were found in one file, in order of their lines.
 pub data Problems { all: List<Problem> }

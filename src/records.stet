@@ -33,7 +33,7 @@ pub fn parse(source: Str, policy: Schedule) -> List<Record> {
     []
   }
 
-  problems.fail_if_any(found)
+  problems.fail_if_any(policy.with_hints(found))
   records
 }
 

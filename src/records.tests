@@ -49,6 +49,17 @@ test "a record's name can't be just a direction mark" {
   expect errors("record,rule,holds\n\u{200e},Files,") == ["2: the record needs a name"]
 }
 
+test "each misspelling is listed, and the first hundred get a hint" {
+  found = errors("record,rule,holds" + "\nA,Filse,".repeat(101))
+  expect found[99..]
+    == [`101: unknown rule "Filse". Did you mean "Files"?`, `102: unknown rule "Filse"`]
+}
+
+test "a hint is a name of the right kind" {
+  expect errors("record,rule,holds\nA,closed,\nB,Files,Files")
+    == [`2: unknown rule "closed"`, `3: unknown hold "Files"`]
+}
+
 test "each bad row is reported" {
   expect errors("""
     record,rule,closed,holds,

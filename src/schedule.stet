@@ -28,6 +28,21 @@ fn Schedule.vocabulary(self) -> grammar.Vocabulary {
   grammar.Vocabulary { events: @events, year_end: @year_end }
 }
 
+// Each hint is a search of the schedule, and a file can have a mistake in every row.
+const most_hints = 100
+
+// Suggests what the first few misspelled names were meant to be.
+pub fn Schedule.with_hints(self, take found: List<Problem>) -> List<Problem> {
+  claim result.size == found.size
+
+  for index in 0..min(found.size, most_hints) {
+    edit problem = found[index]
+    problem.message += @events.hint(problem) + @holds.hint(problem) + @rules.hint(problem)
+  }
+
+  found
+}
+
 pub fn parse(source: Str) -> Schedule {
   // No statement is skipped, or overridden by another.
   claim if succeeds {
@@ -84,7 +99,7 @@ pub fn parse(source: Str) -> Schedule {
     schedule.add_rule(name, statement, vocabulary) catch problem { found.push(problem) }
   }
 
-  problems.fail_if_any(found)
+  problems.fail_if_any(schedule.with_hints(found))
   schedule
 }
 

@@ -29,6 +29,7 @@ test "a missing word is reported on the line where it should be" {
   expect body.expect_phrase("keep until") fails Problem {
     line: 3,
     message: `expected "keep until", but found "til"`,
+    unknown: none,
   }
 
   expect body.next() == "til"
