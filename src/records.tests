@@ -22,6 +22,10 @@ test "a spreadsheet's export is read" {
   expect second.dates.is_empty() and second.holds.is_empty()
 }
 
+test "a spreadsheet's first row can be empty" {
+  expect errors(",,\r\nrecord,rule,holds\r\nA,Files,\r\n").is_empty()
+}
+
 test "a misspelled or repeated column is an error on the header's line" {
   expect errors("\nrecord,rule,holds,clsoed\nA,Files,,")
     == [`2: unknown event "clsoed". Did you mean "closed"?`]
