@@ -196,13 +196,15 @@ fn Draft.add_records(edit self, records: [Record]) {
   }
 
   @rng.shuffle(edit columns)
+  for _ in 0..@rng.below(3) { @add_blank_row() }
   for position, column in columns {
     if position > 0 { @add_one_of([",", ", "]) }
     @add_title(column)
   }
 
   for index, record in records {
-    @add_one_of(["\n", "\n\n", "\n, ,\n"])
+    @text += "\n"
+    for _ in 0..@rng.below(3) { @add_blank_row() }
     @row_line = @line()
     for position, column in columns {
       if position > 0 { @text += "," }
@@ -212,6 +214,8 @@ fn Draft.add_records(edit self, records: [Record]) {
 
   @add_one_of(["", "\n"])
 }
+
+fn Draft.add_blank_row(edit self) { @add_one_of(["\n", " \n", ", ,\n", "\"\",,,,,,,,,\n"]) }
 
 fn Draft.add_title(edit self, column: Column) {
   match column {
