@@ -48,20 +48,29 @@ fn read_rows(source: Str, policy: Schedule, edit found: List<Problem>) -> List<R
     }
   }
 
-  var reader = csv.reader(source, ','), records = List<Record>()
-  header = if reader.next() { reader.row } else { [] }
-  spec titles = header
+  var reader = csv.reader(source, ','), header = List<Text>(), records = List<Record>()
+  spec var steps = 0
+  while header.is_empty() and reader.next() {
+    invariant steps >= 0
+    invariant csv_rows.reading_after(source, steps) is some(file)
+      and identical(file.reader, reader)
+      and file.header.cells == header
+      and file.rows.is_empty()
+
+    spec steps += 1
+    if not reader.row.all(cell => cell.is_blank()) { header = reader.row }
+  }
+
   columns = read_header(header, reader.line, policy, edit found)
   if not found.is_empty() { return records }
 
   // If a record had two rows, one could clear it while the other had it on hold.
   var ids = names.declaring<Bool>("record")
-  spec var steps = 0
   while reader.next() {
     invariant steps >= 0
     invariant csv_rows.reading_after(source, steps) is some(file)
       and identical(file.reader, reader)
-      and file.header.cells == titles
+      and file.header.cells == header
       and (not found.is_empty() or are_read_from(records, file.rows, columns, policy))
     invariant if found.is_empty() {
       every j in 0..records.size {
