@@ -231,6 +231,8 @@ fn read_holds(cell: Str, line: Int, policy: Schedule) -> List<Hold> {
   listed = cell.split(';').list()
   for index, name in listed {
     invariant every done in listed[..index] { is_among(done, holds, policy) }
+
+    // No hold is made up.
     invariant every hold in holds {
       any done in listed { policy.holds.meaning(done.trim()) == hold }
     }

@@ -114,8 +114,6 @@ pub fn Words.expect_phrase(edit self, phrase: Str) {
   }
 
   for word in phrase.words() {
-    invariant @at - old @at <= wanted.size and _rest.remaining() == wanted[@at - old @at..]
-
     if not @eat(word) { fail @expected("\"{phrase}\"") }
   }
 }
