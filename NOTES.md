@@ -5,6 +5,13 @@
 - **Has an event with a future date happened?** We assume not. A contract that's due to end in 2030 may be extended or ended early, so the record waits as if the date were blank.
 - **Can a blank date hide an event that happened long ago?** We assume not, so a pending event can come today at the soonest. If one is entered late, the record was kept too long, and never too briefly.
 
+With each answer below, a slip in the user's files can clear a record too soon.
+- **Are look-alike names the same record?** We assume not. If `C-101` is on hold, a second row that has an en dash or a Cyrillic C in that name is cleared. Refusing such pairs would also refuse real names that differ only in that way.
+- **Should a hold that no record names stop the run?** We assume not, since it may cover another file's records. It only gets a warning on standard error, so if its records were never marked, they're cleared and the exit code is 0.
+- **Must the records file end with a line break?** We assume not, as CSV doesn't ask for one. So a file that was cut off just before its last row's holds clears that record.
+- **Must a rule end with a full stop?** We assume not. So if only the first line of a rule is commented out, and its next starts with `and`, that branch can join the rule above. A required full stop would make that an error.
+- **Is any date too old to believe?** We assume not. A slip such as `0217-03-01`, or `0001-01-01` for "unknown", counts as an event long ago. An earliest year would make it an error.
+
 ## Rules that must always hold
 1. No record is cleared too soon, whenever the events that haven't happened turn out to happen.
 2. A record under hold is never cleared, whatever its dates say.

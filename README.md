@@ -33,7 +33,7 @@ file has mistakes, it lists them by line, prints no verdicts and exits with 1:
 
     schedule.rules:13: unknown event "adit". Did you mean "audit"?
 
-It exits with 2 for a bad command line or a file that can't be read.
+It exits with 2 for a bad command line, a file that can't be read or a report that can't be written.
 
 ## The schedule
 
@@ -102,7 +102,8 @@ blank or after today.
 - A hold is lifted only if its statement has a colon, `lifted` and a date, and then on that date.
 
 **Proved of any records file that's accepted,** once the CSV library has split it into cells:
-- Each row that isn't blank becomes one record, in order, and no two records have the same name.
+- Blank rows are skipped. Each other row below the header becomes one record, in order, and no two
+  records have the same name.
 - A record has just its row's rule, holds and dates. Each date goes to the event in its column's
   title, and every rule, hold and event that's named was declared.
 
@@ -115,7 +116,8 @@ blank or after today.
 - That valid files are accepted. The proofs of the readers would hold if they refused everything.
 - Splitting a schedule into statements and words, with its comments and indented lines, and reading
   the number and unit of a period and the day that ends the fiscal year.
-- Which spellings count as the same name. The proofs use the program's own rule for that.
+- Which spellings count as the same name. The proofs use the program's own rule for that. Names
+  that only look alike, as with a hyphen and a dash, are different.
 - The line that an error points to, and its wording. That an undeclared name is refused is proved.
 - Putting verdicts and counts into words and printing them, the reasoning below each verdict, the
   warning about unused holds, and finding the computer's date.
@@ -126,3 +128,4 @@ model. They also misspell a name anywhere in those files, and expect an error on
 
 The proofs are about runs that finish, and rely on the libraries that read CSV, dates and Unicode.
 The limit on nesting is checked at run time, and test/large.sh runs the deepest rules.
+test/mistakes.sh checks that large files full of unknown names are refused quickly.
