@@ -244,3 +244,45 @@ test "no slip of one byte in either file clears the record that's on hold" (
     }
   }
 }
+
+const letters = "event created\nrule Letters: keep until 7 years after created\n"
+
+fn expect_run(rules_text: Str, records_text: Str, options: Str, expected: CommandResult) {
+  with_tool(() => {
+    write_file("rules", rules_text)
+    write_file("records", records_text)
+    expect run_command("rules records {options}") == expected
+  })
+}
+
+const brief_today = "--today 2027-01-06 --brief"
+
+test "an event before 1901 is a mistake" with scenarios {
+  date = each("0217-03-01", "0001-01-01", "1899-12-30", "1900-01-01", "1900-12-31")
+  listed = "record,rule,created\nL-1,Letters,2017-03-01\nL-2,Letters,{date}\n"
+  expect_run(letters, listed, brief_today, CommandResult {
+    exit_code: 1,
+    stderr: "records:3: expected a date from 1901-01-01 on or a blank for \"created\", but found \"{date}\"\n",
+  })
+}
+
+test "a lifting before 1901 is a mistake" with scenarios {
+  listed = "record,rule,created,holds\nL-1,Letters,2010-03-01,Tax inquiry\n"
+  expect_run(letters + "hold Tax inquiry: lifted 0227-03-01\n", listed, brief_today, CommandResult {
+    exit_code: 1,
+    stderr: "rules:3: expected a date from 1901-01-01 on, but found \"0227-03-01\"\n",
+  })
+}
+
+test "1901-01-01 is believed, and an ignored column or --today can be older" with scenarios {
+  listed = "record,rule,created,# scanned\nL-1,Letters,1901-01-01,1899-12-30\n"
+  expect_run(letters, listed, brief_today, CommandResult {
+    stdout: "L-1: DESTROY. Disposal date: 1908-01-02.\n"
+      + "As of 2027-01-06: 1 to destroy, 0 to keep, 0 waiting, 0 on hold.\n",
+  })
+
+  expect_run(letters, listed, "--today 1800-01-01 --brief", CommandResult {
+    stdout: "L-1: WAITING for \"created\". Soonest disposal date: 1807-01-02.\n"
+      + "As of 1800-01-01: 0 to destroy, 0 to keep, 1 waiting, 0 on hold.\n",
+  })
+}
