@@ -286,3 +286,32 @@ test "1901-01-01 is believed, and an ignored column or --today can be older" wit
       + "As of 1800-01-01: 0 to destroy, 0 to keep, 1 waiting, 0 on hold.\n",
   })
 }
+
+type Year = Int where 0 <= it <= 9999
+type DatePlace = event | event_of_no_rule | lifting | lifting_of_no_record
+
+test "a date in either file is refused just if it's before 1901" (
+  drawn_year: Year,
+  month: time.Month,
+  day: time.Day,
+  place: DatePlace,
+) with scenarios {
+  year = each(drawn_year, 1900, 1901)
+  date = model.text((year, month, min(day, time.days_in_month(year, month))))
+  dates = DatePlace.all.map(other => if other == place { date } else { "2010-03-01" })
+  with_tool(() => {
+    write_file(
+      "rules",
+      letters + "event read\nhold A: lifted {dates[2]}\nhold B:\n  lifted\n  {dates[3]}",
+    )
+    write_file("records", "record,rule,created,read,holds\nL-1,Letters,{dates[0]},{dates[1]},A")
+    ran = run_command("rules records {brief_today}")
+    if year >= 1901 {
+      expect ran.exit_code == 0 and ran.stdout.starts_with("L-1: ")
+    } else {
+      line = ["records:2: ", "records:2: ", "rules:4: ", "rules:7: "][Int(place)]
+      expect (ran.exit_code, ran.stdout) == (1, "")
+      expect ran.stderr.starts_with(line) and ran.stderr.contains("from 1901-01-01")
+    }
+  })
+}

@@ -60,7 +60,9 @@ pub table When    | date: Date {
   years_on        | (2029, 12, 31)
 }
 
-pub fn text(date: Date) -> Text { "{date.0}-{date.1.zero_pad(2)}-{date.2.zero_pad(2)}" }
+pub fn text(date: Date) -> Text {
+  "{date.0.zero_pad(4)}-{date.1.zero_pad(2)}-{date.2.zero_pad(2)}"
+}
 
 pub table Event | title: Str {
   opened        | "opened"

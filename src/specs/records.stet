@@ -66,9 +66,10 @@ spec fn has_cell(record: Record, column: Column, cell: Str, policy: Schedule) ->
   }
 }
 
+// An event's date is the one in its cell, and is never before 1901.
 spec fn gives_date(cell: Str, day: calendar.Day?) -> Bool {
   if cell.is_empty() { return day is none }
-  time.Date.parse(cell) is some(date) and day == date.day_number()
+  time.Date.parse(cell) is some(date) and date.year >= 1901 and day == date.day_number()
 }
 
 // Whether each name in the cell is one of the holds, and each of the holds is named.

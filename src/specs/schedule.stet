@@ -42,13 +42,15 @@ spec fn declares(statement: Statement, keyword: Keyword, key: Text) -> Bool {
   first_word == keyword and names.key(name) == key
 }
 
-// A hold is only lifted if its statement goes on with just a colon, "lifted" and a date.
+// A hold is only lifted if its statement goes on with just a colon, "lifted" and a date, which is
+// never before 1901.
 spec fn gives_lifting(statement: Statement, lifted: calendar.Day?) -> Bool {
   words = statement.body
   if not statement.has_colon { return words.at >= words.tokens.size and lifted is none }
   words.tokens.size == words.at + 2
     and statements.has_word(words.tokens, words.at, "lifted")
     and time.Date.parse(words.tokens[words.at + 1].text) is some(date)
+    and date.year >= 1901
     and lifted == date.day_number()
 }
 
