@@ -10,7 +10,6 @@ With each answer below, a slip in the user's files can clear a record too soon.
 - **Should a hold that no record names stop the run?** We assume not, since it may cover another file's records. It only gets a warning on standard error, so if its records were never marked, they're cleared and the exit code is 0.
 - **Must the records file end with a line break?** We assume not, as CSV doesn't ask for one. So a file that was cut off just before its last row's holds clears that record.
 - **Must a rule end with a full stop?** We assume not. So if only the first line of a rule is commented out, and its next starts with `and`, that branch can join the rule above. A required full stop would make that an error.
-- **Is any date too old to believe?** We assume not. A slip such as `0217-03-01`, or `0001-01-01` for "unknown", counts as an event long ago. An earliest year would make it an error.
 
 ## Rules that must always hold
 1. No record is cleared too soon, whenever the events that haven't happened turn out to happen.
@@ -21,6 +20,7 @@ With each answer below, a slip in the user's files can clear a record too soon.
 6. A misspelled name is an error that points to its line, and while there's an error no record is cleared.
 7. Nothing in either file is lost on its way to a verdict: no branch of a rule, and no row, date or hold.
 8. A waiting record lists every event that could change its date.
+9. No verdict ever rests on an event or a lifting dated before 1901.
 
 ## Other rules
 - A hold has no start date. It's in force from when it's in the schedule, whatever `--today` says.
@@ -34,6 +34,7 @@ With each answer below, a slip in the user's files can clear a record too soon.
 - In the schedule, a lone CR, a vertical tab and Unicode's line and paragraph breaks each end a line, and so a comment. So does a form feed, which doesn't add to the line numbers.
 - A cutoff is an error unless the schedule defines the fiscal year. `February 28` means just that day, so in a leap year February 29 starts the next fiscal year.
 - Periods are applied one at a time, so `1 month after 1 month after` may be later than `2 months after`.
+- The limit of 1901 covers every event's column and every hold, even one that nothing uses. It doesn't cover ignored columns or `--today`.
 - A date past 9999-12-31 is shown as "after 9999", and never arrives.
 - Clauses and parentheses nest up to 1,000 levels in all, which keeps the stack from overflowing.
 - Mistakes are reported in stages: the schedule's declarations, its rules, the records' header, and then the rows. Each statement or row reports its first.

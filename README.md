@@ -81,6 +81,9 @@ that cover the record, separated by semicolons. A column whose title starts with
 Each other column is an event, with dates as YYYY-MM-DD. An event hasn't happened if its date is
 blank or after today.
 
+A date before 1901-01-01 is a mistake, here or in the schedule. Leave an unknown date blank, and
+enter 1901-01-01 for an event that really is older.
+
 ## What's proved, and what's tested
 **Proved of the decision,** for any rule, dates and holds:
 - A record is cleared exactly when each of its holds was lifted before today, and its time has run
@@ -99,13 +102,15 @@ blank or after today.
 - Each statement takes effect, none overrides another, and no event, hold or rule is made up.
 - Every word of a rule is accounted for by the table above, so no branch, period or cutoff is lost,
   added or misplaced. A rule names only declared events.
-- A hold is lifted only if its statement has a colon, `lifted` and a date, and then on that date.
+- A hold is lifted only if its statement has a colon, `lifted` and a date, and then on that date,
+  which is never before 1901.
 
 **Proved of any records file that's accepted,** once the CSV library has split it into cells:
 - Blank rows are skipped. Each other row below the header becomes one record, in order, and no two
   records have the same name.
 - A record has just its row's rule, holds and dates. Each date goes to the event in its column's
   title, and every rule, hold and event that's named was declared.
+- No event is dated before 1901.
 
 **Proved of the command:**
 - No report is printed unless both files were accepted.

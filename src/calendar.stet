@@ -13,6 +13,12 @@ pub data Period { count: u32, unit: Unit }
 // The last day of each fiscal year. February 29 means the last day of February.
 pub data YearEnd { month: time.Month, day: time.Day }
 
+const earliest_year = 1901
+pub const earliest_date: Text = "{earliest_year}-01-01"
+
+// An older date in the user's files is a slip, or what a spreadsheet writes for "unknown".
+pub fn is_believable(date: Date) -> Bool { date.year >= earliest_year }
+
 pub fn day_text(day: Day) -> Text {
   if day == beyond { "after 9999" } else { "{Date.from_day_number(day)}" }
 }

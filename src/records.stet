@@ -249,6 +249,13 @@ fn read_date(cell: Str, line: Int, event: Str) -> calendar.Day {
     message: "expected a date such as 2026-09-30 or a blank for \"{event}\", but found \"{cell}\"",
   }
 
+  if not calendar.is_believable(date) {
+    fail Problem {
+      line,
+      message: "expected a date from {calendar.earliest_date} on or a blank for \"{event}\", but found \"{cell}\"",
+    }
+  }
+
   date.day_number()
 }
 
