@@ -315,3 +315,38 @@ test "a date in either file is refused just if it's before 1901" (
     }
   })
 }
+
+const claim_events = "event opened\nevent closed\nevent reviewed\n"
+
+const one_claim =
+  "record,rule,opened,closed,reviewed\nK-1,Claims,2010-01-01,2010-01-01,2010-01-01\n"
+
+test "what's left of a commented-out rule doesn't join the rule above" with scenarios {
+  source = """
+    rule Claims: keep until the earlier of 30 years after opened
+      and 30 years after closed
+    # rule Memos: keep until the later of opened
+      and 1 year after reviewed
+    """
+  expect_run(claim_events + source, one_claim, brief_today, CommandResult {
+    exit_code: 1,
+    stderr: "rules:7: this line would continue a statement past a comment at the left margin. "
+      + "Indent the comment, or comment this line out too\n",
+  })
+}
+
+test "other comments can be inside a rule, and a whole rule can be commented out" with scenarios {
+  source = """
+    # Claims files
+    rule Claims: keep until the earlier of 30 years after opened  # by statute
+      # and by policy
+
+      and 30 years after closed
+    # rule Memos: keep until the later of opened
+      # and 1 year after reviewed
+    """
+  expect_run(claim_events + source, one_claim, brief_today, CommandResult {
+    stdout: "K-1: KEEP. Disposal date: 2040-01-02.\n"
+      + "As of 2027-01-06: 0 to destroy, 1 to keep, 0 waiting, 0 on hold.\n",
+  })
+}
