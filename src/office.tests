@@ -103,7 +103,9 @@ pub fn Draft.rewrite(edit self, mention: Mention, wording: Str) {
 }
 
 // Ends a word of a rule, and sometimes its line.
-fn Draft.add_gap(edit self) { @add_one_of([" ", " ", " ", "\n  ", " # and audit\n\n\t"]) }
+fn Draft.add_gap(edit self) {
+  @add_one_of([" ", " ", " ", " ", "\n  ", " # and audit\n\n\t", "\n  # and audit\n  "])
+}
 
 fn Draft.add_words(edit self, words: Str) {
   for word in words.words() {
@@ -178,7 +180,7 @@ fn Draft.add_schedule(edit self, office: Office) {
       }
     }
 
-    @add_one_of(["\n", "\n\n", "  # hold: lifted 2000-01-01\n"])
+    @add_one_of(["\n", "\n\n", "  # hold: lifted 2000-01-01\n", "\n# rule R:\n  # and audit\n"])
   }
 }
 

@@ -104,6 +104,33 @@ test "losing a line of a valid schedule never lifts a hold, or changes its date"
   }
 }
 
+// Some of these could take the end of another as more branches, or as the rest of an event's name.
+fn any_statement(name: Str) -> Text {
+  each(
+    "rule {name}: keep until the earlier of a and b",
+    "rule {name}: keep until the later of a , b and ( 1 year after a b )",
+    "rule {name}: keep until a",
+    "rule {name}: keep until a b .",
+    "hold {name}: lifted 2020-01-01",
+    "hold {name}",
+    "event {name}",
+  )
+}
+
+test "commenting out a statement's first line is refused, or changes no other statement" {
+  others = "event a\nevent b\nevent a b\n{any_statement("X")}\n"
+  words = any_statement("Y").words().list()
+  at = each(1..=words.size)
+  gap = each("\n  ", "\r\n\n\t", "\n  # note\n\u{a0}", "\u{c} ", "\n")
+  first_line = "#{words[..at].join(" ")}"
+  rest = words[at..].join(" ")
+
+  unchanged = parse(others)
+  expect parse("{others}{first_line}{gap}# {rest}") == unchanged
+  found = parse("{others}{first_line}{gap}{rest}") catch _ { return }
+  expect found == unchanged
+}
+
 test "a name that couldn't be used is refused" {
   expect errors("event Holds")
     == [`1: "Holds" is a column of the records file, so it can't be an event`]
