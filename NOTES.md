@@ -9,7 +9,6 @@ With each answer below, a slip in the user's files can clear a record too soon.
 - **Are look-alike names the same record?** We assume not. If `C-101` is on hold, a second row that has an en dash or a Cyrillic C in that name is cleared. Refusing such pairs would also refuse real names that differ only in that way.
 - **Should a hold that no record names stop the run?** We assume not, since it may cover another file's records. It only gets a warning on standard error, so if its records were never marked, they're cleared and the exit code is 0.
 - **Must the records file end with a line break?** We assume not, as CSV doesn't ask for one. So a file that was cut off just before its last row's holds clears that record.
-- **Must a rule end with a full stop?** We assume not. So if only the first line of a rule is commented out, and its next starts with `and`, that branch can join the rule above. A required full stop would make that an error.
 
 ## Rules that must always hold
 1. No record is cleared too soon, whenever the events that haven't happened turn out to happen.
@@ -21,6 +20,7 @@ With each answer below, a slip in the user's files can clear a record too soon.
 7. Nothing in either file is lost on its way to a verdict: no branch of a rule, and no row, date or hold.
 8. A waiting record lists every event that could change its date.
 9. No verdict ever rests on an event or a lifting dated before 1901.
+10. Putting `#` at the left margin of a statement's first line never silently changes what another statement means.
 
 ## Other rules
 - A hold has no start date. It's in force from when it's in the schedule, whatever `--today` says.
@@ -32,6 +32,7 @@ With each answer below, a slip in the user's files can clear a record too soon.
 - Names that differ only in case, spacing or invisible characters are the same name, for records too. Control characters are invisible, and a name needs something that isn't.
 - An event's name can't be `record`, `rule` or `holds`, start with `the`, end with a full stop, or contain a comma, a parenthesis, `and`, `after`, `cutoff`, `earlier` or `later`. A hold's can't contain `;`. No name in the schedule can contain `:` or `#`.
 - In the schedule, a lone CR, a vertical tab and Unicode's line and paragraph breaks each end a line, and so a comment. So does a form feed, which doesn't add to the line numbers.
+- The first line that would continue a statement past a comment at the left margin is a mistake, whether it's indented or starts with `)`. It's reported on its own line, in place of any other mistake in that statement.
 - A cutoff is an error unless the schedule defines the fiscal year. `February 28` means just that day, so in a leap year February 29 starts the next fiscal year.
 - Periods are applied one at a time, so `1 month after 1 month after` may be later than `2 months after`.
 - The limit of 1901 covers every event's column and every hold, even one that nothing uses. It doesn't cover ignored columns or `--today`.

@@ -51,8 +51,12 @@ It exits with 2 for a bad command line, a file that can't be read or a report th
     rule Contracts:
       keep until the later of seven years after the contract ends and two years after the audit.
 
-A statement continues on indented lines, and `#` starts a comment. Case doesn't matter, and `the`
-is optional. After `keep until` comes a clause, where A, B and C are clauses too:
+A statement continues on indented lines, and `#` starts a comment. A comment at the left margin
+can't sit between two lines of one statement, so indent it there. To comment out a statement, put
+`#` on each of its lines.
+
+Case doesn't matter, and `the` and a rule's closing full stop are optional. After `keep until` comes
+a clause, where A, B and C are clauses too:
 
 | Clause | Its date |
 |-|-|
@@ -121,6 +125,7 @@ enter 1901-01-01 for an event that really is older.
 - That valid files are accepted. The proofs of the readers would hold if they refused everything.
 - Splitting a schedule into statements and words, with its comments and indented lines, and reading
   the number and unit of a period and the day that ends the fiscal year.
+- That commenting out a statement's first line is refused, or changes no other statement.
 - Which spellings count as the same name. The proofs use the program's own rule for that. Names
   that only look alike, as with a hyphen and a dash, are different.
 - The line that an error points to, and its wording. That an undeclared name is refused is proved.

@@ -132,6 +132,7 @@ fn Schedule.add_declaration(edit self, statement: Statement) {
     message: `expected "event", "rule", "hold" or "fiscal year ends". To continue a rule, indent the line`,
   }
 
+  if keyword != :rule { statement.expect_no_stray_line() }
   match keyword {
     :fiscal => @set_year_end(statement)
     :event => @add_event(name, statement)
@@ -219,6 +220,7 @@ fn read_lifting(name: Str, statement: Statement) -> calendar.Day? {
 }
 
 fn Schedule.add_rule(edit self, name: Str, statement: Statement, vocabulary: grammar.Vocabulary) {
+  statement.expect_no_stray_line()
   if statement.body.is_at_end() {
     fail Problem {
       line: statement.line,

@@ -74,9 +74,36 @@ test "a hold is only lifted by a clear statement" {
   expect errors("hold a\nhold A: lifted 2025-01-01") == [`2: the hold "A" is already on line 1`]
 }
 
+const stray_message = "this line would continue a statement past a comment at the left margin. "
+  + "Indent the comment, or comment this line out too"
+
 test "a hold isn't lifted by what's left of the next one" {
-  expect errors("hold Acme\n# hold Tax:\n  lifted 2020-01-01")
+  expect errors("hold Acme\n# hold Tax:\n  lifted 2020-01-01") == ["3: {stray_message}"]
+  expect errors("hold Acme\n{each("", "  # hold Tax:")}\n  lifted 2020-01-01")
     == [`3: this line continues the hold "Acme", which needs a colon after its name to be lifted`]
+}
+
+test "no statement goes on past a comment at the left margin" {
+  (start, rest) = each(
+    ("rule r: keep until", "  a"),
+    ("rule r: keep until (a", ")"),
+    ("rule r: keep until later of a", "\tand a\n  and a"),
+    ("hold h:", "  lifted 2020-01-01"),
+    ("event b", "  c"),
+    ("fiscal year ends June 30", "  2025"),
+  )
+  between = each("#\n\n", "\n# note\n", "# note\n  # note\n", "\u{c}# note\n\n")
+  expect errors("event a\n{start}\n{between}{rest}") == ["5: {stray_message}"]
+}
+
+test "a stray line is listed with the other mistakes of its stage" {
+  expect errors(
+    "event a\nrule r: keep until\n#\n a\nrule s: keep until\n xyz\nrule t: keep\n#\n until a"
+  ) == ["4: {stray_message}", `6: unknown event "xyz"`, "9: {stray_message}"]
+}
+
+test "the first statement can be indented, below a comment" {
+  expect errors("# Schedule\n  event a\nrule r:\n  keep until a").is_empty()
 }
 
 // Any way to write a hold, right or wrong, with each part on the same line or the next.

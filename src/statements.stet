@@ -9,7 +9,13 @@ pub type Words { pub readonly tokens: List<Token> = [], pub readonly at: Size = 
 
 // The heading is a statement's first line as far as a colon. The body is the rest of that line, and
 // the indented lines below it.
-pub data Statement { line: Int, heading: Text, has_colon: Bool, body: Words }
+pub data Statement {
+  line: Int,
+  heading: Text,
+  has_colon: Bool,
+  body: Words,
+  stray_line: Int? = none,  // the first that continues it past a comment at the left margin
+}
 
 // These end a line too, since an editor may show them that way and a comment would swallow them.
 const line_breaks: List<Text> = ["\r\n", "\r", "\u{b}", "\u{85}", "\u{2028}", "\u{2029}"]
@@ -28,16 +34,20 @@ fn numbered_lines(source: Str) -> List<(Int, Text)> {
 }
 
 pub fn split(source: Str) -> List<Statement> {
-  var statements = List<Statement>()
+  var statements = List<Statement>(), is_past_margin_comment = false
   for (line, whole_line) in numbered_lines(source) {
+    if whole_line.starts_with("#") { is_past_margin_comment = true }
     (code, _) = whole_line.cut('#')
     content = names.tidy(code)
     if content.is_empty() { continue }
 
     continues = code.chars.first() is some(first) and (first.is_space() or first == ')')
     if continues and not statements.is_empty() {
-      statements[statements.size - 1].body.add_line(content, line)
+      edit above = statements[statements.size - 1]
+      above.body.add_line(content, line)
+      if is_past_margin_comment and above.stray_line is none { above.stray_line = line }
     } else {
+      is_past_margin_comment = false
       (heading, rest) = content.cut(':')
       statements.push(Statement {
         line,
@@ -49,6 +59,16 @@ pub fn split(source: Str) -> List<Statement> {
   }
 
   statements
+}
+
+// A comment at the left margin may have been the first line of another statement, whose other lines
+// mustn't join this one.
+pub fn Statement.expect_no_stray_line(self) {
+  line = @stray_line else return
+  fail Problem {
+    line,
+    message: "this line would continue a statement past a comment at the left margin. Indent the comment, or comment this line out too",
+  }
 }
 
 pub fn Words.new(text: Str, line: Int) -> Words {

@@ -8,12 +8,12 @@ fn outline(source: Str) -> List<Text> {
   })
 }
 
-test "a statement goes on over indented lines, past comments and blank lines" {
+test "a statement goes on over indented lines, past indented comments and blank lines" {
   lines: List<Text> = [
     "event  audit # why",
     "rule Tax, state: keep (a,",
     "",
-    "# note",
+    " # note",
     "\tb",
     ")",
     "hold",
