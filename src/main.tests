@@ -350,3 +350,49 @@ test "other comments can be inside a rule, and a whole rule can be commented out
       + "As of 2027-01-06: 0 to destroy, 1 to keep, 0 waiting, 0 on hold.\n",
   })
 }
+
+test "the report warns of each forgotten hold, in the schedule's order" with scenarios {
+  holds = """
+    hold Zeta audit
+    hold Old case: lifted 2027-01-05
+    hold Acme claim: lifted 2027-01-06
+    hold Smith v. Acme
+    """
+  listed = """
+    record,rule,created,holds
+    L-1,Letters,2010-03-01,
+    L-2,Letters,2010-03-01,Smith v. Acme
+    """
+  stdout = """
+    L-1: DESTROY. Disposal date: 2017-03-02.
+    L-2: ON HOLD. Waiting for "Smith v. Acme" to be lifted.
+    Warning: the hold "Zeta audit" is in force, but covers no record in this file.
+    Warning: the hold "Acme claim" is in force, but covers no record in this file.
+    As of 2027-01-06: 1 to destroy, 0 to keep, 0 waiting, 1 on hold.
+
+    """
+  stderr = """
+    rules:3: warning: the hold "Zeta audit" is in force, but no record names it
+    rules:5: warning: the hold "Acme claim" is in force, but no record names it
+
+    """
+  expect_run(letters + holds, listed, brief_today, CommandResult { stdout, stderr })
+}
+
+test "a forgotten hold comes below the reasoning" with scenarios {
+  listed = "record,rule,created,holds\nL-1,Letters,2010-03-01,\n"
+  stdout = """
+    L-1: DESTROY. Disposal date: 2017-03-02.
+      Rule "Letters" keeps it through:
+      2017-03-01           7 years after
+      2010-03-01             created
+
+    Warning: the hold "Smith v. Acme" is in force, but covers no record in this file.
+    As of 2027-01-06: 1 to destroy, 0 to keep, 0 waiting, 0 on hold.
+
+    """
+  expect_run(letters + "hold Smith v. Acme\n", listed, "--today 2027-01-06", CommandResult {
+    stdout,
+    stderr: "rules:3: warning: the hold \"Smith v. Acme\" is in force, but no record names it\n",
+  })
+}
