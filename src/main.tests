@@ -171,8 +171,10 @@ test "the whole report matches the model's, however the files are laid out" (
     write_file("rules", files.rules.contents())
     write_file("records", files.records.contents())
     options = "--today {model.text(office.today.date)}{if is_brief { " --brief" } else { "" }}"
-    expect run_command("rules records {options}")
-      == CommandResult { stdout: office.report(is_brief), stderr: office.warnings(files.rules) }
+    expect run_command("rules records {options}") == CommandResult {
+      stdout: office.report(files.rules, is_brief),
+      stderr: office.warnings(files.rules),
+    }
   })
 }
 

@@ -27,7 +27,7 @@ fn Office.hold_state(self, record: Record, hold: Int) -> HoldState {
   if @liftings[hold] is some(when) { :lifted(when) } else { :open }
 }
 
-pub fn Office.report(self, is_brief: Bool) -> Text {
+pub fn Office.report(self, rules: Draft, is_brief: Bool) -> Text {
   var text = "", verdicts = List<Text>()
   for index, record in @records {
     holds = [@hold_state(record, 0), @hold_state(record, 1)]
@@ -41,6 +41,10 @@ pub fn Office.report(self, is_brief: Bool) -> Text {
     verdicts.push(verdict)
   }
 
+  for (name, _) in @forgotten_holds(rules) {
+    text += "Warning: the hold \"{name}\" is in force, but covers no record in this file.\n"
+  }
+
   counts = ["DESTROY", "KEEP", "WAITING", "ON HOLD"].map(
     word => verdicts.count(verdict => verdict.starts_with(word))
   )
@@ -49,13 +53,23 @@ pub fn Office.report(self, is_brief: Bool) -> Text {
     + "{counts[2]} waiting, {counts[3]} on hold.\n"
 }
 
-pub fn Office.warnings(self, rules: Draft) -> Text {
-  var text = ""
+// The name and line of each hold that's in force and covers no record, in the schedule's order.
+fn Office.forgotten_holds(self, rules: Draft) -> List<(Text, Int)> {
+  var forgotten = List<(Text, Int)>()
   for (hold, line) in rules.hold_lines {
     is_lifted = @liftings[hold] is some(when) and when.date < @today.date
     if not is_lifted and not @records.any(record => record.is_under(hold)) {
-      text += "rules:{line}: warning: the hold \"{hold_names[hold]}\" is in force, but no record names it\n"
+      forgotten.push((hold_names[hold], line))
     }
+  }
+
+  forgotten
+}
+
+pub fn Office.warnings(self, rules: Draft) -> Text {
+  var text = ""
+  for (name, line) in @forgotten_holds(rules) {
+    text += "rules:{line}: warning: the hold \"{name}\" is in force, but no record names it\n"
   }
 
   text
