@@ -7,7 +7,6 @@
 
 With each answer below, a slip in the user's files can clear a record too soon.
 - **Are look-alike names the same record?** We assume not. If `C-101` is on hold, a second row that has an en dash or a Cyrillic C in that name is cleared. Refusing such pairs would also refuse real names that differ only in that way.
-- **Should a hold that no record names stop the run?** We assume not, since it may cover another file's records. It only gets a warning on standard error, so if its records were never marked, they're cleared and the exit code is 0.
 - **Must the records file end with a line break?** We assume not, as CSV doesn't ask for one. So a file that was cut off just before its last row's holds clears that record.
 
 ## Rules that must always hold
@@ -21,12 +20,13 @@ With each answer below, a slip in the user's files can clear a record too soon.
 8. A waiting record lists every event that could change its date.
 9. No verdict ever rests on an event or a lifting dated before 1901.
 10. Putting `#` at the left margin of a statement's first line never silently changes what another statement means.
+11. The report itself names every hold that's in force and covers none of its records, and warns of no other.
 
 ## Other rules
 - A hold has no start date. It's in force from when it's in the schedule, whatever `--today` says.
 - A hold has a colon after its name if it's lifted, and otherwise has none. Anything else is an error.
 - If the schedule has any hold, the records file needs a `holds` column.
-- A hold that's in force and that no record names gets a warning, and the exit code stays 0.
+- The warnings about holds that cover no record come in the schedule's order, with or without `--brief`, and change no verdict.
 - An event that has no column hasn't happened, for any record.
 - Every row has as many cells as the header. Blank rows are skipped, and a column with no title has to be empty.
 - Names that differ only in case, spacing or invisible characters are the same name, for records too. Control characters are invisible, and a name needs something that isn't.

@@ -28,6 +28,14 @@ The *disposal date* is the first day on which a record may be destroyed. A verdi
 that day has come, KEEP if it's known and still ahead, WAITING if it depends on an event that
 hasn't happened, or ON HOLD.
 
+A hold only covers the records that name it. If one is in force and none does, its records may not
+have been marked, so the report says so just above its closing `As of` line:
+
+    Warning: the hold "Smith v. Acme" is in force, but covers no record in this file.
+
+Standard error gets a warning too. The exit code stays 0, since the hold may cover another file's
+records.
+
 Without `--today`, it uses the computer's local date. `--brief` leaves out the reasoning. If either
 file has mistakes, it lists them by line, prints no verdicts and exits with 1:
 

@@ -8,7 +8,7 @@ import zone
 import ./calendar { Day }
 import ./disposal
 import ./problems { Problem, Problems }
-import ./records { Record }
+import ./records { Record, UnusedHold }
 import ./report
 import ./schedule
 
@@ -44,7 +44,13 @@ spec fn is_count_of(tally: report.Tally, all: [Record], today: Day) -> Bool {
     and tally.held == verdicts.count(verdict => verdict is :held)
 }
 
-fn write_report(all: [Record], today: Day, is_brief: Bool, add: fn([u8]) fails io.Error) {
+fn write_report(
+  all: [Record],
+  unused: [UnusedHold],
+  today: Day,
+  is_brief: Bool,
+  add: fn([u8]) fails io.Error,
+) {
   require today < calendar.beyond
 
   // Each record gets one verdict, in order, from its own rule, dates and holds.
@@ -69,6 +75,7 @@ fn write_report(all: [Record], today: Day, is_brief: Bool, add: fn([u8]) fails i
     if not is_brief { add(report.details(record, today)) }
   }
 
+  for hold in unused { add(report.warning(hold)) }
   add(tally.summary(today))
 }
 
@@ -82,23 +89,24 @@ fn run(options: Options) {
   // Nothing is printed unless both files were read without a mistake, and then it's their records.
   claim never uses Stdout except [io.with_stdout]
   claim before io.with_stdout(_) { records.parse returned _ }
-  claim before write_report(all, _, _, _) {
+  claim before write_report(all, _, _, _, _) {
     any records.parse(_, policy) returned parsed {
       identical(parsed[..], all) and any schedule.parse(_) returned read { identical(read, policy) }
     }
   }
 
-  claim before write_report(_, today, _, _) {
+  claim before write_report(_, _, today, _, _) {
     options.today is not some(given) or today == given.day_number()
   }
 
   today = (options.today else local_date()).day_number()
   policy = parse_file(options.rules, schedule.parse)
   all = parse_file(options.records, source => records.parse(source, policy))
-  io.with_stdout(add => write_report(all, today, options.brief, add))
+  unused = records.unused_holds(policy, all, today)
+  io.with_stdout(add => write_report(all, unused, today, options.brief, add))
 
   // These come last, so that a long report doesn't scroll them away.
-  print_problems(options.rules.text(), records.unused_hold_warnings(policy, all, today))
+  print_problems(options.rules.text(), unused.map(hold => hold.as_problem()))
 }
 
 fn main() -> u8 {

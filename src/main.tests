@@ -98,7 +98,8 @@ test "a hold that's in force and covers nothing gets a warning" with scenarios {
   with_tool(() => {
     write_file("records", header)
     expect run_command("rules records --today 2027-01-06") == CommandResult {
-      stdout: "As of 2027-01-06: 0 to destroy, 0 to keep, 0 waiting, 0 on hold.\n",
+      stdout: "Warning: the hold \"Acme\" is in force, but covers no record in this file.\n"
+        + "As of 2027-01-06: 0 to destroy, 0 to keep, 0 waiting, 0 on hold.\n",
       stderr: "rules:4: warning: the hold \"Acme\" is in force, but no record names it\n",
     }
   })
@@ -108,6 +109,13 @@ test "a record's name can't forge a verdict" with scenarios {
   with_tool(() => {
     write_file("records", header + "\"A\nB\u{1b}[2K\",Contracts,,,Acme")
     expect run_command("rules records").stdout.starts_with("A B\u{fffd}[2K: ON HOLD.")
+  })
+}
+
+test "a hold's name can't overwrite its warning" with scenarios {
+  with_tool(() => {
+    write_file("rules", rules + "\nhold A\u{1b}[2K")
+    expect run_command("rules records").stdout.contains("\nWarning: the hold \"A\u{fffd}[2K\" is")
   })
 }
 

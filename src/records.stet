@@ -259,22 +259,25 @@ fn read_date(cell: Str, line: Int, event: Str) -> calendar.Day {
   date.day_number()
 }
 
+// A hold that's in force and that no record names, and its line in the schedule.
+pub data UnusedHold { name: Text, line: Int }
+
 // A hold only covers the records that name it, so one that none names may have been forgotten.
-pub fn unused_hold_warnings(
-  policy: Schedule,
-  records: [Record],
-  today: calendar.Day,
-) -> List<Problem> {
+pub fn unused_holds(policy: Schedule, records: [Record], today: calendar.Day) -> List<UnusedHold> {
   used = Set.of(records.flat_map(record => record.holds.map(hold => hold.name)))
-  var warnings = List<Problem>()
+  var unused = List<UnusedHold>()
   policy.holds.each_declared((hold, line) => {
     if hold.is_in_force(today) and not used.has(hold.name) {
-      warnings.push(Problem {
-        line,
-        message: "warning: the hold \"{hold.name}\" is in force, but no record names it",
-      })
+      unused.push(UnusedHold { name: hold.name, line })
     }
   })
 
-  warnings
+  unused
+}
+
+pub fn UnusedHold.as_problem(self) -> Problem {
+  Problem {
+    line: @line,
+    message: "warning: the hold \"{@name}\" is in force, but no record names it",
+  }
 }

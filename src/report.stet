@@ -3,7 +3,7 @@ import printf
 import ./calendar { Day, day_text }
 import ./disposal { Verdict }
 import ./reasoning
-import ./records { Record }
+import ./records { Record, UnusedHold }
 
 pub fn headline(record: Record, verdict: Verdict, today: Day) -> Text {
   outcome = match verdict {
@@ -25,6 +25,10 @@ pub fn headline(record: Record, verdict: Verdict, today: Day) -> Text {
 // What goes below a headline, with a blank line after it.
 pub fn details(record: Record, today: Day) -> Text {
   reasoning.lines(record, today).map(line => as_line("  {line}")).join("") + "\n"
+}
+
+pub fn warning(hold: UnusedHold) -> Text {
+  as_line("Warning: the hold \"{hold.name}\" is in force, but covers no record in this file.")
 }
 
 fn quoted(names: [Text]) -> Text { names.map(name => "\"{name}\"").join(", ") }
