@@ -128,6 +128,7 @@ enter 1901-01-01 for an event that really is older.
 - No report is printed unless both files were accepted.
 - Each record gets one verdict, from its own rule, dates and holds, as of `--today` if that's given.
   The closing counts are those of the verdicts.
+- The report's warnings are for exactly the holds that are in force and cover none of its records.
 
 **Only tested:**
 - That valid files are accepted. The proofs of the readers would hold if they refused everything.
@@ -137,8 +138,8 @@ enter 1901-01-01 for an event that really is older.
 - Which spellings count as the same name. The proofs use the program's own rule for that. Names
   that only look alike, as with a hyphen and a dash, are different.
 - The line that an error points to, and its wording. That an undeclared name is refused is proved.
-- Putting verdicts and counts into words and printing them, the reasoning below each verdict, the
-  warning about unused holds, and finding the computer's date.
+- Putting verdicts, warnings and counts into words and printing them, the order of the warnings,
+  the reasoning below each verdict, and finding the computer's date.
 
 The tests generate schedules and records, write them out with statements and columns in any order
 and in varied wording, and compare all of the command's output with that of a separate, plain

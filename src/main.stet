@@ -62,6 +62,10 @@ fn write_report(
       and verdict == disposal.decide(record.rule.clause, record.dates, record.holds, today)
   }
 
+  // Each unused hold gets one warning, in order, and no other hold does.
+  claim if succeeds { report.warning.calls.size == unused.size }
+  claim before report.warning(hold) { unused.get(report.warning.calls.size) == hold }
+
   // The closing counts are those of the verdicts.
   claim before report.Tally.summary(tally, day) { day == today and is_count_of(tally, all, today) }
 
@@ -97,6 +101,15 @@ fn run(options: Options) {
 
   claim before write_report(_, _, today, _, _) {
     options.today is not some(given) or today == given.day_number()
+  }
+
+  // The report warns of just the holds that are in force and cover none of its records.
+  claim before write_report(all, unused, today, _, _) {
+    any schedule.parse(_) returned policy {
+      every name: Text {
+        (any hold in unused { hold.name == name }) == records.is_forgotten(name, policy, all, today)
+      }
+    }
   }
 
   today = (options.today else local_date()).day_number()

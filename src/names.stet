@@ -42,7 +42,7 @@ pub fn key(name: Str) -> Text {
   unicode.name_key(tidy(visible))
 }
 
-type Entry<T> { name: Text, line: Int, value: T }
+pub data Entry<T> { name: Text, line: Int, value: T }
 
 // The declarations of one kind, such as "event".
 pub type Names<T> { kind: Text, by_key: Map<Text, Entry<T>> }
@@ -85,9 +85,8 @@ pub fn Names.is_empty(self) -> Bool {
   @by_key.is_empty()
 }
 
-pub fn Names.each_declared(self, visit: fn(T, Int)) {
-  for _, entry in @by_key { visit(entry.value, entry.line) }
-}
+// In the order that they were declared.
+pub fn Names.entries<T: Copy>(self) -> List<Entry<T>> { @by_key.values() }
 
 // `line` is where the name is used. A near miss is only ever suggested, and never accepted.
 pub fn Names.find(self, name: Str, line: Int) -> read T {

@@ -264,15 +264,14 @@ pub data UnusedHold { name: Text, line: Int }
 
 // A hold only covers the records that name it, so one that none names may have been forgotten.
 pub fn unused_holds(policy: Schedule, records: [Record], today: calendar.Day) -> List<UnusedHold> {
-  used = Set.of(records.flat_map(record => record.holds.map(hold => hold.name)))
-  var unused = List<UnusedHold>()
-  policy.holds.each_declared((hold, line) => {
-    if hold.is_in_force(today) and not used.has(hold.name) {
-      unused.push(UnusedHold { name: hold.name, line })
-    }
-  })
+  claim every name: Text {
+    (any found in result { found.name == name }) == is_forgotten(name, policy, records, today)
+  }
 
-  unused
+  used = Set.of(records.flat_map(record => record.holds.map(hold => hold.name)))
+  policy.holds.entries()
+    .filter(entry => entry.value.is_in_force(today) and not used.has(entry.value.name))
+    .map(entry => UnusedHold { name: entry.value.name, line: entry.line })
 }
 
 pub fn UnusedHold.as_problem(self) -> Problem {

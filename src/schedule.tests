@@ -116,7 +116,7 @@ fn any_hold(name: Str, date: Str) -> Text {
 fn liftings(source: Str) -> Map<Text, calendar.Day?>? {
   schedule = parse(source) catch _ { return none }
   var found = Map<Text, calendar.Day?>()
-  schedule.holds.each_declared((hold, _) => { found[hold.name] = hold.lifted })
+  for hold in schedule.holds.entries() { found[hold.name] = hold.value.lifted }
   found
 }
 
