@@ -1,13 +1,7 @@
 # Notes
 
 ## Open questions about the spec
-- **Does a hold stop the retention clock?** We assume not. It only suspends destruction, so a record whose time ran out during a hold is cleared on the day after the hold is lifted.
-- **Has an event with a future date happened?** We assume not. A contract that's due to end in 2030 may be extended or ended early, so the record waits as if the date were blank.
-- **Can a blank date hide an event that happened long ago?** We assume not, so a pending event can come today at the soonest. If one is entered late, the record was kept too long, and never too briefly.
-
-With each answer below, a slip in the user's files can clear a record too soon.
-- **Are look-alike names the same record?** We assume not. If `C-101` is on hold, a second row that has an en dash or a Cyrillic C in that name is cleared. Refusing such pairs would also refuse real names that differ only in that way.
-- **Must the records file end with a line break?** We assume not, as CSV doesn't ask for one. So a file that was cut off just before its last row's holds clears that record.
+None.
 
 ## Rules that must always hold
 1. No record is cleared too soon, whenever the events that haven't happened turn out to happen.
@@ -23,13 +17,18 @@ With each answer below, a slip in the user's files can clear a record too soon.
 11. The report itself names every hold that's in force and covers none of its records, and warns of no other.
 
 ## Other rules
+- A hold doesn't stop the retention clock. It only suspends destruction, so a record whose time ran out during a hold is cleared on the day after the hold is lifted.
+- An event with a future date hasn't happened, so the record waits as if the date were blank.
+- An event with a blank date can happen today at the soonest.
 - A hold has no start date. It's in force from when it's in the schedule, whatever `--today` says.
 - A hold has a colon after its name if it's lifted, and otherwise has none. Anything else is an error.
 - If the schedule has any hold, the records file needs a `holds` column.
 - The warnings about holds that cover no record come in the schedule's order, with or without `--brief`, and change no verdict.
 - An event that has no column hasn't happened, for any record.
+- The records file needn't end with a line break.
 - Every row has as many cells as the header. Blank rows are skipped, and a column with no title has to be empty.
 - Names that differ only in case, spacing or invisible characters are the same name, for records too. Control characters are invisible, and a name needs something that isn't.
+- Names that only look alike, as with an en dash or a Cyrillic C in `C-101`, are different names.
 - An event's name can't be `record`, `rule` or `holds`, start with `the`, end with a full stop, or contain a comma, a parenthesis, `and`, `after`, `cutoff`, `earlier` or `later`. A hold's can't contain `;`. No name in the schedule can contain `:` or `#`.
 - In the schedule, a lone CR, a vertical tab and Unicode's line and paragraph breaks each end a line, and so a comment. So does a form feed, which doesn't add to the line numbers.
 - The first line that would continue a statement past a comment at the left margin is a mistake, whether it's indented or starts with `)`. It's reported on its own line, in place of any other mistake in that statement.

@@ -96,6 +96,9 @@ blank or after today.
 A date before 1901-01-01 is a mistake, here or in the schedule. Leave an unknown date blank, and
 enter 1901-01-01 for an event that really is older.
 
+The file needn't end with a line break, so one that was cut short can't always be told from a whole
+one. If it was cut just before its last row's holds, that record is read as having none.
+
 ## What's proved, and what's tested
 **Proved of the decision,** for any rule, dates and holds:
 - A record is cleared exactly when each of its holds was lifted before today, and its time has run

@@ -21,6 +21,10 @@ test "names that differ in anything else are different" {
     != key("contract ends")
 }
 
+test "names that only look alike are different" {
+  expect key(each("C\u{2013}101", "\u{421}-101")) != key("C-101")
+}
+
 test "invisible characters don't matter" {
   invisible = each("\u{200b}", "\u{feff}", "\u{ad}", "\u{200e}")
   expect events().find("{invisible} con{invisible}tract ends", 9) == 10
