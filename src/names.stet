@@ -1,4 +1,5 @@
-// The names of events, rules and holds, which match whatever their case and spacing.
+// The names of events, rules, holds, fields and values, which match whatever their case and
+// spacing.
 import unicode
 import ./problems { Problem, UnknownName }
 
@@ -84,6 +85,8 @@ pub fn Names.is_empty(self) -> Bool {
 
   @by_key.is_empty()
 }
+
+pub fn Names.has(self, name: Str) -> Bool { @by_key.has(key(name)) }
 
 // In the order that they were declared.
 pub fn Names.entries<T: Copy>(self) -> List<Entry<T>> { @by_key.values() }

@@ -5,6 +5,7 @@ import time
 import ./calendar { YearEnd }
 import ./clauses { Clause }
 import ./disposal { Hold }
+import ./fields { Field }
 import ./grammar
 import ./names { Names }
 import ./problems { Problem }
@@ -14,15 +15,16 @@ pub data Rule { name: Text, clause: Clause }
 
 pub data Schedule {
   events: Names<Text> = names.declaring<Text>("event"),
+  fields: Names<Field> = names.declaring<Field>("field"),
   holds: Names<Hold> = names.declaring<Hold>("hold"),
   rules: Names<Frozen<Rule>> = names.declaring<Frozen<Rule>>("rule"),
   year_end: YearEnd? = none,
 }
 
-// The columns of the records file that aren't events.
+// The columns of the records file that aren't events or fields.
 pub type FixedColumn = record | rule | holds
 
-type Keyword = fiscal | event | hold | rule
+type Keyword = fiscal | event | field | hold | rule
 
 fn Schedule.vocabulary(self) -> grammar.Vocabulary {
   grammar.Vocabulary { events: @events, year_end: @year_end }
@@ -129,13 +131,14 @@ fn Schedule.add_declaration(edit self, statement: Statement) {
 
   (some(keyword), name) = split_heading(statement) else fail Problem {
     line: statement.line,
-    message: `expected "event", "rule", "hold" or "fiscal year ends". To continue a rule, indent the line`,
+    message: `expected "event", "rule", "hold", "field" or "fiscal year ends". To continue a rule, indent the line`,
   }
 
   if keyword != :rule { statement.expect_no_stray_line() }
   match keyword {
     :fiscal => @set_year_end(statement)
     :event => @add_event(name, statement)
+    :field => @add_field(name, statement)
     :hold => @add_hold(name, statement)
     :rule => {}  // It's read once all the events are known.
   }
@@ -165,24 +168,50 @@ fn year_end_of(month_name: Str, day: Str) -> YearEnd? {
   YearEnd.of(index + 1, try day.to_int())
 }
 
-fn Schedule.add_event(edit self, name: Str, statement: Statement) {
-  line = statement.line
+// Events and fields are both columns of the records file. `what` is "an event" or "a field".
+fn expect_column_name(name: Str, line: Int, what: Str) {
   if FixedColumn.from_name(names.key(name)) is not none {
     fail Problem {
       line,
-      message: "\"{name}\" is a column of the records file, so it can't be an event",
+      message: "\"{name}\" is a column of the records file, so it can't be {what}",
     }
   }
 
   if not grammar.can_name_event(name) {
     fail Problem {
       line,
-      message: `an event's name can't start with "the", end with a full stop, or contain a comma, a parenthesis, "and", "after", "cutoff", "earlier" or "later"`,
+      message: "{what}'s name "
+        + `can't start with "the", end with a full stop, or contain a comma, a parenthesis, "and", "after", "cutoff", "earlier" or "later"`,
     }
+  }
+}
+
+fn Schedule.add_event(edit self, name: Str, statement: Statement) {
+  line = statement.line
+  expect_column_name(name, line, "an event")
+  if @fields.has(name) {
+    fail Problem { line, message: "\"{name}\" is a field, so it can't be an event" }
   }
 
   statement.body.expect_end()
   @events.declare(name, line, name)
+}
+
+fn Schedule.add_field(edit self, name: Str, statement: Statement) {
+  line = statement.line
+  expect_column_name(name, line, "a field")
+  if @events.has(name) {
+    fail Problem { line, message: "\"{name}\" is an event, so it can't be a field" }
+  }
+
+  if statement.body.is_at_end() {
+    fail Problem {
+      line,
+      message: `the field needs a colon and its values, such as "Sales", "Legal"`,
+    }
+  }
+
+  @fields.declare(name, line, fields.read_field(name, statement.body))
 }
 
 fn Schedule.add_hold(edit self, name: Str, statement: Statement) {

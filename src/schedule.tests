@@ -35,7 +35,7 @@ test "each bad rule is reported" {
 
 test "a branch that isn't indented is never dropped" {
   expect errors("event a\nrule r: keep until later of a and a\nand 9 years after a") == [
-    `3: expected "event", "rule", "hold" or "fiscal year ends". To continue a rule, indent the line`,
+    `3: expected "event", "rule", "hold", "field" or "fiscal year ends". To continue a rule, indent the line`,
   ]
 }
 
@@ -141,6 +141,7 @@ fn any_statement(name: Str) -> Text {
     "hold {name}: lifted 2020-01-01",
     "hold {name}",
     "event {name}",
+    "field {name}: \"a\" , \"a b\"",
   )
 }
 
@@ -165,4 +166,49 @@ test "a name that couldn't be used is refused" {
   expect errors("hold \u{200b}") == ["1: the hold needs a name"]
   expect errors("hold a; b")[0].starts_with("1: a hold's name can't")
   expect errors("event a\n  event b") == [`2: expected the end of the statement, but found "event"`]
+}
+
+fn values_of(body: Str) -> List<Text> {
+  parse("field Team: {body}").fields.find("team", 1).values.entries().map(entry => entry.value)
+}
+
+test "a value is kept as it was written, whatever words and marks it has" {
+  value = each("Lee, A.", "Lee,A.", "R&D (US)", "( a )b", "Research and Development", "a: b", "or")
+  expect values_of("\"{value}\"{each(",", " , ", ",\n  ")}\" x \"") == [value, "x"]
+}
+
+test "a value can run over indented lines" {
+  expect values_of("\"Research and  # note\n  Development\"") == ["Research and Development"]
+}
+
+test "a field needs values, each of them once" {
+  expect errors(each("field team", "field team:", `field team "a"`))
+    == [`1: the field needs a colon and its values, such as "Sales", "Legal"`]
+  expect errors("field team: \"a b\",\n  \"A  B\"")
+    == [`2: the team value "A B" is already on line 1`]
+  expect errors("field team: \"{each("", " ", "\u{200b}")}\"") == ["1: the team value needs a name"]
+}
+
+test "a value that's badly written is refused on its line" {
+  (value, message) = each(
+    (`"a;b"`, "a value can't contain a quote or a semicolon"),
+    (`"a "b" c"`, "a value can't contain a quote or a semicolon"),
+    (`"a""b"`, "a value can't contain a quote or a semicolon"),
+    (`"a#b"`, `a quote isn't closed. Even in quotes, "#" starts a comment`),
+    (`"a`, `a quote isn't closed. Even in quotes, "#" starts a comment`),
+    (`"a"b`, `expected a value in quotes, but found "a"b`),
+    (`a`, `expected a value in quotes, but found "a"`),
+    ("", `expected a value in quotes, but found ","`),
+    (`"a" "b"`, `expected the end of the statement, but found ""b""`),
+  )
+  expect errors("field team: \"x\",\n  {value},\n  \"y\"") == ["2: {message}"]
+}
+
+test "a field's name has an event's limits, and isn't an event's" {
+  expect errors(`field Rule: "a"`)
+    == [`1: "Rule" is a column of the records file, so it can't be a field`]
+  expect errors(`field this and that: "a"`)[0].starts_with("1: a field's name can't start")
+  expect errors("event a\nfield A: \"x\"") == [`2: "A" is an event, so it can't be a field`]
+  expect errors("field A: \"x\"\nevent a") == [`2: "a" is a field, so it can't be an event`]
+  expect errors("field a: \"x\"\nfield A: \"y\"") == [`2: the field "A" is already on line 1`]
 }

@@ -3,7 +3,11 @@ import ./names
 import ./problems { Problem }
 
 // A word, a comma or a parenthesis.
-pub data Token { text: Text, line: Int }
+pub data Token {
+  text: Text,
+  line: Int,
+  is_joined: Bool = false,  // There's no space before it, which matters inside quotes.
+}
 
 pub type Words { pub readonly tokens: List<Token> = [], pub readonly at: Size = 0, last_line: Int }
 
@@ -78,8 +82,13 @@ pub fn Words.new(text: Str, line: Int) -> Words {
 }
 
 fn Words.add_line(edit self, text: Str, line: Int) {
-  spaced = text.replace("(", " ( ").replace(")", " ) ").replace(",", " , ")
-  for word in spaced.words() { @tokens.push(Token { text: word, line }) }
+  for run in text.words() {
+    spaced = run.replace("(", " ( ").replace(")", " ) ").replace(",", " , ")
+    for index, word in spaced.words().list() {
+      @tokens.push(Token { text: word, line, is_joined: index > 0 })
+    }
+  }
+
   @last_line = line
 }
 
@@ -95,7 +104,7 @@ pub fn Words.drop_full_stop(edit self) {
 
   last = @tokens.pop() else return
   text = last.text.trim_suffix(".")
-  if not text.is_empty() { @tokens.push(Token { text, line: last.line }) }
+  if not text.is_empty() { @tokens.push(Token { ..last, text }) }
 }
 
 pub spec fn has_word(tokens: [Token], at: Int, word: Str) -> Bool {
@@ -136,6 +145,38 @@ pub fn Words.expect_phrase(edit self, phrase: Str) {
   for word in phrase.words() {
     if not @eat(word) { fail @expected("\"{phrase}\"") }
   }
+}
+
+// The tokens in from..to, with the spaces that they were written with.
+pub fn written(tokens: [Token], from: Size, to: Size) -> Text {
+  spaced = tokens[from..to].map(token => if token.is_joined { token.text } else { " {token.text}" })
+  spaced.join("").trim()
+}
+
+// What's between the quotes, where a quote that's part of the name is written twice.
+pub fn unquoted(text: Str) -> Text? {
+  inside = try (try text.strip_prefix("\"")).strip_suffix("\"")
+  inside.trim().replace("\"\"", "\"")
+}
+
+pub fn Words.read_quoted(edit self, what: Str) -> Text {
+  start = @at
+  if @tokens.get(start) is not some(first) or not first.text.starts_with("\"") {
+    fail @expected("{what} in quotes")
+  }
+
+  line = @line()
+  var is_open = false
+  while @next() is some(word) {
+    if word.count("\"") % 2 == 1 { is_open = not is_open }
+    if is_open { continue }
+
+    text = written(@tokens, start, @at)
+    return unquoted(text)
+      else fail Problem { line, message: "expected {what} in quotes, but found {text}" }
+  }
+
+  fail Problem { line, message: `a quote isn't closed. Even in quotes, "#" starts a comment` }
 }
 
 pub fn Words.expect_end(self) {

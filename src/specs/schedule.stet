@@ -8,6 +8,7 @@ spec fn Schedule.has_declaration(self, statement: Statement, key: Text) -> Bool 
   match keyword {
     :fiscal => @year_end is some(year_end) and gives_year_end(statement, year_end)
     :event => @events.at_key(key) == name
+    :field => @fields.at_key(key) is some(field) and field.name == name
     :hold => @holds.at_key(key) is some(hold)
       and hold.name == name
       and gives_lifting(statement, hold.lifted)
@@ -32,6 +33,7 @@ spec fn Schedule.has_name(self, keyword: Keyword, key: Text) -> Bool {
   match keyword {
     :fiscal => false
     :event => @events.at_key(key) is not none
+    :field => @fields.at_key(key) is not none
     :hold => @holds.at_key(key) is not none
     :rule => @rules.at_key(key) is not none
   }
