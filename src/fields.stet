@@ -6,6 +6,9 @@ import ./statements { Words }
 // Each of `values` means its own name, as it was declared.
 pub data Field { name: Text, values: Names<Text> }
 
+// What a record's cell lists for each field. A blank field is missing, or has no values.
+pub type Values = Map<Text, List<Text>>
+
 // Reads the body of a field's statement: names in quotes, with a comma between each two.
 pub fn read_field(name: Str, take words: Words) -> Field {
   var values = names.declaring<Text>("{name} value")
@@ -22,4 +25,29 @@ pub fn read_field(name: Str, take words: Words) -> Field {
 
   words.expect_end()
   Field { name, values }
+}
+
+// Whether each name in the cell is a declared value that's listed, and nothing else is listed.
+pub spec fn Field.lists_values(self, cell: Str, listed: [Text]) -> Bool {
+  (every name in cell.split(';') {
+    name.is_blank() or @values.meaning(name.trim()) is some(value) and listed.has(value)
+  })
+    and every value in listed {
+      any name in cell.split(';') {
+        not name.is_blank() and @values.meaning(name.trim()) == value
+      }
+    }
+}
+
+// Gives the values that a cell lists, as they were declared.
+pub fn Field.read_cell(self, cell: Str, line: Int) -> List<Text> {
+  claim if succeeds { @lists_values(cell, result) }
+  claim if fails problem { problem.line == line }
+
+  var listed = List<Text>()
+  for name in cell.split(';') {
+    if not name.is_blank() { listed.push(@values.find(name.trim(), line)) }
+  }
+
+  listed
 }

@@ -1,5 +1,4 @@
-// The names of events, rules, holds, fields and values, which match whatever their case and
-// spacing.
+// Declared names, such as events and holds, which match whatever their case and spacing.
 import unicode
 import ./problems { Problem, UnknownName }
 
@@ -101,22 +100,29 @@ pub fn Names.find(self, name: Str, line: Int) -> read T {
 
   if @by_key.get(key(name)) is some(entry) { return entry.value }
 
-  fail Problem {
-    line,
-    message: "unknown {@kind} \"{name}\"",
-    unknown: UnknownName { kind: @kind, name },
-  }
+  fail unknown(@kind, name, line)
 }
+
+pub fn unknown(kind: Str, name: Str, line: Int) -> Problem {
+  Problem { line, message: "unknown {kind} \"{name}\"", unknown: UnknownName { kind, name } }
+}
+
+// In the order that they were declared, and spelled as they were.
+pub fn Names.spellings(self) -> List<Text> { @by_key.map((_, entry) => entry.name) }
 
 // What to add to the message if it's about a near miss of one of these names. It searches them all.
 pub fn Names.hint(self, problem: Problem) -> Text {
-  if problem.unknown is some(unknown)
-      and unknown.kind == @kind
-      and closest(key(unknown.name), @by_key.keys()) is some(near) {
-    return ". Did you mean \"{@by_key[near].name}\"?"
+  if problem.unknown is some(missed) and missed.kind == @kind {
+    return hint_among(missed.name, @spellings())
   }
 
   ""
+}
+
+pub fn hint_among(name: Str, spellings: [Text]) -> Text {
+  by_key = Map.of(spellings, spelling => (key(spelling), spelling))
+  near = closest(key(name), by_key.keys()) else return ""
+  ". Did you mean \"{by_key[near]}\"?"
 }
 
 fn closest(typed: Str, known: [Text]) -> Text? {

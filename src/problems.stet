@@ -2,7 +2,7 @@
 
 pub data Problem { line: Int, message: Text, unknown: UnknownName? = none }
 
-// A name that was used as an event, a hold or a rule, and that isn't one.
+// A name that was used as a `kind`, such as an event or a hold, and that isn't one.
 pub data UnknownName { kind: Text, name: Text }
 
 // All that were found in one file, in order of their lines.

@@ -6,14 +6,15 @@ import time
 import ./calendar
 import ./clauses { Dates }
 import ./disposal { Hold }
+import ./fields { Values }
 import ./names
 import ./problems { Problem }
 import ./schedule { FixedColumn, Rule, Schedule }
 import ./specs/csv_rows { Row }
 
-pub data Record { id: Text, rule: Frozen<Rule>, dates: Dates, holds: List<Hold> }
+pub data Record { id: Text, rule: Frozen<Rule>, dates: Dates, values: Values, holds: List<Hold> }
 
-type Column = fixed(FixedColumn) | event(Text) | comment | unnamed
+type Column = fixed(FixedColumn) | event(Text) | field(Text) | comment | unnamed
 
 pub fn parse(source: Str, policy: Schedule) -> List<Record> {
   claim if succeeds {
@@ -142,7 +143,7 @@ fn read_header(
       continue
     }
 
-    if column is :fixed(_) | :event(_) and columns.has(column) {
+    if column is :fixed(_) | :event(_) | :field(_) and columns.has(column) {
       found.push(Problem { line, message: "there are two columns for \"{names.tidy(title)}\"" })
     }
 
@@ -166,6 +167,11 @@ fn column_of(title: Str, line: Int, policy: Schedule) -> Column {
   if title.is_empty() { return :unnamed }
   if title.starts_with("#") { return :comment }
   if FixedColumn.from_name(names.key(title)) is some(fixed) { return :fixed(fixed) }
+  if policy.fields.has(title) { return :field(policy.fields.find(title, line).name) }
+  if not policy.fields.is_empty() and not policy.events.has(title) {
+    fail names.unknown(schedule.event_or_field, title, line)
+  }
+
   :event(policy.events.find(title, line))
 }
 
@@ -181,9 +187,14 @@ fn read_record(row: [Text], line: Int, columns: [Column], policy: Schedule) -> R
   }
 
   var id = "", rule: Frozen<Rule>? = none, dates = Map<Text, calendar.Day>(), holds = List<Hold>()
+  var values = Map<Text, List<Text>>()
   for index, column in columns {
     invariant every event, _ in dates {
       any i in 0..index { columns[i] == :event(event) }
+    }
+
+    invariant every field, _ in values {
+      any i in 0..index { columns[i] == :field(field) }
     }
 
     invariant holds.is_empty() or any i in 0..index { columns[i] == :fixed(:holds) }
@@ -197,6 +208,7 @@ fn read_record(row: [Text], line: Int, columns: [Column], policy: Schedule) -> R
           :fixed(:rule) => rule is none or identical(rule, policy.rules.meaning(text))
           :fixed(:holds) => lists_holds(text, holds, policy)
           :event(event) => gives_date(text, dates.get(event))
+          :field(field) => gives_values(text, values.get(field), field, policy)
           :comment => true
           :unnamed => text.is_empty()
         }
@@ -210,6 +222,7 @@ fn read_record(row: [Text], line: Int, columns: [Column], policy: Schedule) -> R
       :fixed(:rule) => rule = policy.rules.find(cell, line)
       :fixed(:holds) => holds = read_holds(cell, line, policy)
       :event(event) => dates[event] = read_date(cell, line, event)
+      :field(field) => values[field] = policy.fields.find(field, line).read_cell(cell, line)
       :comment => {}
       :unnamed => fail Problem { line, message: "\"{cell}\" is in a column that has no name" }
     }
@@ -219,6 +232,7 @@ fn read_record(row: [Text], line: Int, columns: [Column], policy: Schedule) -> R
     id,
     rule: rule else fail Problem { line, message: "the record needs a rule" },
     dates,
+    values,
     holds,
   }
 }

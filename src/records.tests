@@ -3,8 +3,8 @@ import ./dates { day }
 const rules = "event audit\nevent closed\nrule Files: keep until closed\n"
 const rules_with_holds = rules + "hold Acme, Inc.\nhold Tax: lifted 2020-01-01\n"
 
-fn errors(source: Str) -> List<Text> {
-  policy = schedule.parse(rules_with_holds) catch _ { panic("the rules are valid") }
+fn errors(source: Str, rules_text: Str = rules_with_holds) -> List<Text> {
+  policy = schedule.parse(rules_text) catch _ { panic("the rules are valid") }
   _ = parse(source, policy) catch e {
     return e.all.map(problem => "{problem.line}: {problem.message}")
   }
@@ -89,4 +89,31 @@ test "each bad row is reported" {
       `10: the record "g" is already on line 9`,
       "11: a quote isn't closed",
     ]
+}
+
+const rules_with_fields =
+  rules + "field Team: \"Sales\", \"Legal\"\nfield custodian: \"Lee, A.\", \"Legale\"\n"
+
+test "a cell lists any number of its field's values" {
+  source = "record,rule,TEAM\nA,Files, legal ;;SALES;\nB,Files,\nC,Files, ; "
+  [a, b, c] = parse(source, schedule.parse(rules_with_fields)) else panic("there are three")
+  expect a.values == Map.of_pairs([("Team", List<Text>() + ["Legal", "Sales"])])
+  expect b.values.is_empty() and c.values["Team"].is_empty()
+}
+
+test "a value that isn't its own field's is a mistake, with a hint from that field" {
+  source = "record,rule,team,custodian\nA,Files,Legal; Slaes,\nB,Files,Legale,\nC,Files,,Sales"
+  expect errors(source, rules_with_fields) == [
+    `2: unknown Team value "Slaes". Did you mean "Sales"?`,
+    `3: unknown Team value "Legale". Did you mean "Legal"?`,
+    `4: unknown custodian value "Sales"`,
+  ]
+}
+
+test "a field's column can't be misspelled or repeated" {
+  expect errors("record,rule,taem,adit,team,Team", rules_with_fields) == [
+    `1: unknown event or field "taem". Did you mean "Team"?`,
+    `1: unknown event or field "adit". Did you mean "audit"?`,
+    `1: there are two columns for "Team"`,
+  ]
 }

@@ -39,10 +39,23 @@ pub fn Schedule.with_hints(self, take found: List<Problem>) -> List<Problem> {
 
   for index in 0..min(found.size, most_hints) {
     edit problem = found[index]
-    problem.message += @events.hint(problem) + @holds.hint(problem) + @rules.hint(problem)
+    problem.message += @hint(problem)
   }
 
   found
+}
+
+// The kind of name that's a column's title, once the schedule has a field.
+pub const event_or_field = "event or field"
+
+fn Schedule.hint(self, problem: Problem) -> Text {
+  missed = problem.unknown else return ""
+  if missed.kind == event_or_field {
+    return names.hint_among(missed.name, @events.spellings() + @fields.spellings())
+  }
+
+  values = @fields.entries().map(field => field.value.values.hint(problem)).join("")
+  @events.hint(problem) + @holds.hint(problem) + @rules.hint(problem) + values
 }
 
 pub fn parse(source: Str) -> Schedule {

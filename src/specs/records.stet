@@ -31,6 +31,7 @@ spec fn is_title_of(title: Str, column: Column, policy: Schedule) -> Bool {
   match column {
     :fixed(fixed) => names.key(title) == fixed.name
     :event(event) => policy.events.meaning(title) == event
+    :field(field) => policy.fields.meaning(title)?.name == field
     :comment => title.starts_with("#")
     :unnamed => title.is_empty()
   }
@@ -52,6 +53,7 @@ spec fn is_read_from(record: Record, row: [Text], columns: [Column], policy: Sch
   row.size == columns.size
     and (every i, column in columns { has_cell(record, column, names.tidy(row[i]), policy) })
     and (every event, _ in record.dates { columns.has(:event(event)) })
+    and (every field, _ in record.values { columns.has(:field(field)) })
     and (record.holds.is_empty() or columns.has(:fixed(:holds)))
 }
 
@@ -61,6 +63,7 @@ spec fn has_cell(record: Record, column: Column, cell: Str, policy: Schedule) ->
     :fixed(:rule) => policy.rules.meaning(cell) is some(rule) and identical(record.rule, rule)
     :fixed(:holds) => lists_holds(cell, record.holds, policy)
     :event(event) => gives_date(cell, record.dates.get(event))
+    :field(field) => gives_values(cell, record.values.get(field), field, policy)
     :comment => true
     :unnamed => cell.is_empty()
   }
@@ -70,6 +73,14 @@ spec fn has_cell(record: Record, column: Column, cell: Str, policy: Schedule) ->
 spec fn gives_date(cell: Str, day: calendar.Day?) -> Bool {
   if cell.is_empty() { return day is none }
   time.Date.parse(cell) is some(date) and date.year >= 1901 and day == date.day_number()
+}
+
+// A field's values are the ones in its cell, each of which was declared for it.
+spec fn gives_values(cell: Str, values: List<Text>?, name: Text, policy: Schedule) -> Bool {
+  if cell.is_empty() { return values is none }
+  policy.fields.meaning(name) is some(field)
+    and values is some(listed)
+    and field.lists_values(cell, listed)
 }
 
 // Whether each name in the cell is one of the holds, and each of the holds is named.
