@@ -253,12 +253,9 @@ fn read_lifting(name: Str, statement: Statement) -> calendar.Day? {
   }
 
   words.expect_phrase("lifted")
-  not_a_date = words.expected("a date such as 2026-09-30")
-  too_old = words.expected("a date from {calendar.earliest_date} on")
-  date = time.Date.parse(words.next() else "") else fail not_a_date
-  if not calendar.is_believable(date) { fail too_old }
+  lifted = words.read_date()
   words.expect_end()
-  date.day_number()
+  lifted
 }
 
 fn Schedule.add_rule(edit self, name: Str, statement: Statement, vocabulary: grammar.Vocabulary) {

@@ -1,4 +1,6 @@
 // Splits a rules file into statements, and reads a statement's words one at a time.
+import time
+import ./calendar
 import ./names
 import ./problems { Problem }
 
@@ -8,6 +10,8 @@ pub data Token {
   line: Int,
   is_joined: Bool = false,  // There's no space before it, which matters inside quotes.
 }
+
+pub fn Token.says(self, word: Str) -> Bool { @text.equals_no_case_ascii(word) }
 
 pub type Words { pub readonly tokens: List<Token> = [], pub readonly at: Size = 0, last_line: Int }
 
@@ -151,6 +155,19 @@ pub fn Words.expect_phrase(edit self, phrase: Str) {
 pub fn written(tokens: [Token], from: Size, to: Size) -> Text {
   spaced = tokens[from..to].map(token => if token.is_joined { token.text } else { " {token.text}" })
   spaced.join("").trim()
+}
+
+pub fn Words.read_written(edit self, count: Size) -> Text {
+  @at += count
+  written(@tokens, @at - count, @at)
+}
+
+pub fn Words.read_date(edit self) -> calendar.Day {
+  not_a_date = @expected("a date such as 2026-09-30")
+  too_old = @expected("a date from {calendar.earliest_date} on")
+  date = time.Date.parse(@next() else "") else fail not_a_date
+  if not calendar.is_believable(date) { fail too_old }
+  date.day_number()
 }
 
 // What's between the quotes, where a quote that's part of the name is written twice.
