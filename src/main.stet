@@ -6,9 +6,10 @@ import system
 import time
 import zone
 import ./calendar { Day }
+import ./coverage { Notice, UnusedHold }
 import ./disposal
 import ./problems { Problem, Problems }
-import ./records { Record, UnusedHold }
+import ./records { Record }
 import ./report
 import ./schedule
 
@@ -33,11 +34,17 @@ fn parse_file<T: Owned>(file: cli.File, parse: fn(Str) -> T fails Problems) -> T
 
 fn local_date() -> time.Date { zone.local(system.time_zone()).to_local(Clock.now()).date }
 
-spec fn is_count_of(tally: report.Tally, all: [Record], today: Day) -> Bool {
+spec fn is_count_of(tally: report.Tally, all: [Record], notices: [Notice], today: Day) -> Bool {
   require today < calendar.beyond
 
-  verdicts =
-    all.map(record => disposal.decide(record.rule.clause, record.dates, record.holds, today))
+  verdicts = all.map(
+    record => disposal.decide(
+      record.rule.clause,
+      record.dates,
+      coverage.holds_on(record, notices, today),
+      today,
+    )
+  )
   tally.destroy == verdicts.count(verdict => verdict is :destroy(_))
     and tally.keep == verdicts.count(verdict => verdict is :keep(_))
     and tally.waiting == verdicts.count(verdict => verdict is :waiting(_))
@@ -46,6 +53,7 @@ spec fn is_count_of(tally: report.Tally, all: [Record], today: Day) -> Bool {
 
 fn write_report(
   all: [Record],
+  notices: [Notice],
   unused: [UnusedHold],
   today: Day,
   is_brief: Bool,
@@ -55,11 +63,12 @@ fn write_report(
 
   // Each record gets one verdict, in order, from its own rule, dates and holds.
   claim if succeeds { report.headline.calls.size == all.size }
-  claim before report.headline(record, verdict, day) {
+  claim before report.headline(record, holds, verdict, day) {
     all.get(report.headline.calls.size) is some(next)
       and identical(record, next)
       and day == today
-      and verdict == disposal.decide(record.rule.clause, record.dates, record.holds, today)
+      and holds == coverage.holds_on(record, notices, today)
+      and verdict == disposal.decide(record.rule.clause, record.dates, holds, today)
   }
 
   // Each unused hold gets one warning, in order, and no other hold does.
@@ -67,16 +76,19 @@ fn write_report(
   claim before report.warning(hold) { unused.get(report.warning.calls.size) == hold }
 
   // The closing counts are those of the verdicts.
-  claim before report.Tally.summary(tally, day) { day == today and is_count_of(tally, all, today) }
+  claim before report.Tally.summary(tally, day) {
+    day == today and is_count_of(tally, all, notices, today)
+  }
 
   var tally = report.Tally.new()
   for index, record in all {
-    invariant is_count_of(tally, all[..index], today)
+    invariant is_count_of(tally, all[..index], notices, today)
 
-    verdict = disposal.decide(record.rule.clause, record.dates, record.holds, today)
+    holds = coverage.holds_on(record, notices, today)
+    verdict = disposal.decide(record.rule.clause, record.dates, holds, today)
     tally.add(verdict)
-    add(report.headline(record, verdict, today))
-    if not is_brief { add(report.details(record, today)) }
+    add(report.headline(record, holds, verdict, today))
+    if not is_brief { add(report.details(record, holds, today)) }
   }
 
   for hold in unused { add(report.warning(hold)) }
@@ -93,18 +105,18 @@ fn run(options: Options) {
   // Nothing is printed unless both files were read without a mistake, and then it's their records.
   claim never uses Stdout except [io.with_stdout]
   claim before io.with_stdout(_) { records.parse returned _ }
-  claim before write_report(all, _, _, _, _) {
+  claim before write_report(all, _, _, _, _, _) {
     any records.parse(_, policy) returned parsed {
       identical(parsed[..], all) and any schedule.parse(_) returned read { identical(read, policy) }
     }
   }
 
-  claim before write_report(_, _, today, _, _) {
+  claim before write_report(_, _, _, today, _, _) {
     options.today is not some(given) or today == given.day_number()
   }
 
   // The report warns of just the holds that are in force and cover none of its records.
-  claim before write_report(all, unused, today, _, _) {
+  claim before write_report(all, _, unused, today, _, _) {
     any schedule.parse(_) returned policy {
       every name: Text {
         (any hold in unused { hold.name == name }) == records.is_forgotten(name, policy, all, today)
@@ -115,8 +127,9 @@ fn run(options: Options) {
   today = (options.today else local_date()).day_number()
   policy = parse_file(options.rules, schedule.parse)
   all = parse_file(options.records, source => records.parse(source, policy))
-  unused = records.unused_holds(policy, all, today)
-  io.with_stdout(add => write_report(all, unused, today, options.brief, add))
+  notices = coverage.notices(policy)
+  unused = coverage.unused_holds(policy, all, today)
+  io.with_stdout(add => write_report(all, notices, unused, today, options.brief, add))
 
   // These come last, so that a long report doesn't scroll them away.
   print_problems(options.rules.text(), unused.map(hold => hold.as_problem()))

@@ -248,7 +248,7 @@ test "no slip of one byte in either file clears the record that's on hold" (
 
   all = records.parse(records_text, schedule.parse(rules_text)) catch _ { return }
   for record in all {
-    expect not report.details(record, today).is_empty()
+    expect not report.details(record, record.holds, today).is_empty()
     if record.id == "C-4" {
       expect disposal.decide(record.rule.clause, record.dates, record.holds, today) == :held
     }
@@ -404,5 +404,140 @@ test "a forgotten hold comes below the reasoning" with scenarios {
   expect_run(letters + "hold Smith v. Acme\n", listed, "--today 2027-01-06", CommandResult {
     stdout,
     stderr: "rules:3: warning: the hold \"Smith v. Acme\" is in force, but no record names it\n",
+  })
+}
+
+test "a hold covers the records in its scope" with scenarios {
+  source = """
+    event created
+    field department: "Sales", "Legal", "Research and Development"
+    rule Contracts: keep until 5 years after created
+    rule Invoices: keep until 5 years after created
+    rule Memos: keep until 1 year after created
+    hold Smith v. Acme
+    scope Smith v. Acme:
+      rule is "Contracts" or "Invoices"
+      and department is "Sales"
+      and created from 2015-01-01 through 2019-12-31
+    """
+  listed = """
+    record,rule,created,department,holds
+    A-1,Contracts,2014-12-31,Sales,
+    A-2,Contracts,2015-01-01,Sales,
+    A-3,Invoices,2019-12-31,legal; SALES,
+    A-4,Invoices,2020-01-01,Sales,
+    A-5,Contracts,2017-03-01,Research and Development,
+    A-6,Memos,2017-03-01,Sales,
+    A-7,Memos,2017-03-01,Legal,Smith v. Acme
+    """
+  stdout = """
+    A-1: DESTROY. Disposal date: 2020-01-01.
+    A-2: ON HOLD. Waiting for "Smith v. Acme" to be lifted.
+    A-3: ON HOLD. Waiting for "Smith v. Acme" to be lifted.
+    A-4: DESTROY. Disposal date: 2025-01-02.
+    A-5: DESTROY. Disposal date: 2022-03-02.
+    A-6: DESTROY. Disposal date: 2018-03-02.
+    A-7: ON HOLD. Waiting for "Smith v. Acme" to be lifted.
+    As of 2027-01-06: 4 to destroy, 0 to keep, 0 waiting, 3 on hold.
+
+    """
+  expect_run(source, listed, brief_today, CommandResult { stdout })
+}
+
+test "only what's known puts a record outside a scope" with scenarios {
+  source = """
+    event closed
+    event released from custody
+    field department: "Sales", "Research and Development"
+    field custodian: "Lee, A.", "Okafor, B."
+    rule Files: keep until 5 years after closed
+    hold Inquiry
+    scope Inquiry: department is "research and development" and custodian is "Lee, A."
+      and released from custody through 2012-06-30
+    """
+  listed = """
+    record,rule,closed,released from custody,department,holds
+    B-1,Files,2010-03-01,2012-06-30,Research and Development,
+    B-2,Files,2010-03-01,2012-07-01,,
+    B-3,Files,2010-03-01,,,
+    B-4,Files,2010-03-01,,Sales,
+    B-5,Files,2010-03-01,2027-01-07,Research and Development,
+    B-6,Files,2010-03-01,2027-01-06,Research and Development,
+    """
+  stdout = """
+    B-1: ON HOLD. Waiting for "Inquiry" to be lifted.
+    B-2: DESTROY. Disposal date: 2015-03-02.
+    B-3: ON HOLD. Waiting for "Inquiry" to be lifted.
+    B-4: DESTROY. Disposal date: 2015-03-02.
+    B-5: ON HOLD. Waiting for "Inquiry" to be lifted.
+    B-6: DESTROY. Disposal date: 2015-03-02.
+    As of 2027-01-06: 3 to destroy, 0 to keep, 0 waiting, 3 on hold.
+
+    """
+  expect_run(source, listed, brief_today, CommandResult { stdout })
+}
+
+test "a hold acts the same by its scope as by a row" with scenarios {
+  source = """
+    scope Audit: rule is "Invoices"
+    scope Merger: all records
+    scope Zeta claim: rule is "Invoices"
+    scope Old case: created through 1999-12-31
+    event created
+    rule Invoices: keep until 5 years after created
+    rule Memos: keep until 1 year after created
+    hold Zeta claim
+    hold Audit: lifted 2027-01-06
+    hold Merger: lifted 2026-03-31
+    hold Old case
+    hold Patent suit
+    """
+  listed = """
+    record,rule,created,holds
+    D-1,Invoices,2010-03-01,
+    D-2,Invoices,2010-03-01,Patent suit; Audit
+    D-3,Memos,2010-03-01,
+    D-4,Memos,2026-03-01,
+    """
+  stdout = """
+    D-1: ON HOLD. Waiting for "Zeta claim", "Audit" to be lifted.
+    D-2: ON HOLD. Waiting for "Patent suit", "Audit", "Zeta claim" to be lifted.
+    D-3: DESTROY. Disposal date: 2026-04-01.
+    D-4: KEEP. Disposal date: 2027-03-02.
+    Warning: the hold "Old case" is in force, but covers no record in this file.
+    As of 2027-01-06: 1 to destroy, 1 to keep, 0 waiting, 2 on hold.
+
+    """
+  stderr = "rules:11: warning: the hold \"Old case\" is in force, but no record names it\n"
+  expect_run(source, listed, brief_today, CommandResult { stdout, stderr })
+}
+
+test "a mistake in a scope or a cell is never a smaller hold" with scenarios {
+  source = """
+    event created
+    field department: "Sales", "Legal"
+    rule Files: keep until 5 years after created
+    hold Smith v. Acme
+    scope Smith v. Acme:
+    """
+  listed = "record,rule,created,department,holds\nE-1,Files,2010-03-01,Sales,\n"
+  misspelling = `unknown department value "Slaes". Did you mean "Sales"?`
+  (body, row, error) = each(
+    (
+      "\n  created from 2005-01-01\n  and department is \"Legal\" or \"Slaes\"",
+      "",
+      "rules:7: {misspelling}",
+    ),
+    (` department is "Sales"`, "E-2,Files,2010-03-01,Legal; Slaes,\n", "records:3: {misspelling}"),
+    (
+      " department is \"Sales\"\n  and department is \"Legal\"",
+      "",
+      `rules:6: the scope already has a condition on "department"`,
+    ),
+    (" created from 2019-12-31 through 2005-01-01", "", "rules:5: the range ends before it starts"),
+  )
+  expect_run("{source}{body}\n", listed + row, brief_today, CommandResult {
+    exit_code: 1,
+    stderr: "{error}\n",
   })
 }

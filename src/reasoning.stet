@@ -2,13 +2,14 @@
 import time
 import ./calendar { Day, Period, day_text }
 import ./clauses { Clause, Dates, Finding }
+import ./disposal { Hold }
 import ./records { Record }
 
 const date_width = "2027-01-06 or later".size
 
 type Explainer { dates: read Dates, today: Day, lines: List<Text> }
 
-pub fn lines(record: Record, today: Day) -> List<Text> {
+pub fn lines(record: Record, holds: [Hold], today: Day) -> List<Text> {
   var explainer = Explainer {
     dates: record.dates,
     today,
@@ -17,7 +18,7 @@ pub fn lines(record: Record, today: Day) -> List<Text> {
 
   explainer.explain(record.rule.clause, 0, "")
 
-  for hold in record.holds {
+  for hold in holds {
     state = match hold.lifted {
       none => "hasn't been lifted"
       some(day) if hold.is_in_force(today) => "is in force through {day_text(day)}"

@@ -6,7 +6,7 @@ fn explained(rule: Str, cells: Str) -> Text {
     "fiscal year ends June 30\nevent a\nevent b\nevent c\nhold H\nhold J: lifted 2027-01-06\nrule R: keep until {rule}"
   )
   record = records.parse("record,rule,a,b,c,holds\n1,R,{cells}", policy)[0]
-  lines(record, day("2027-01-06"))[1..].join("\n")
+  lines(record, record.holds, day("2027-01-06"))[1..].join("\n")
 }
 
 test "an earlier-of clause says which pending branches matter" {

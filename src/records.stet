@@ -12,6 +12,7 @@ import ./problems { Problem }
 import ./schedule { FixedColumn, Rule, Schedule }
 import ./specs/csv_rows { Row }
 
+// `holds` has just those that its row names.
 pub data Record { id: Text, rule: Frozen<Rule>, dates: Dates, values: Values, holds: List<Hold> }
 
 type Column = fixed(FixedColumn) | event(Text) | field(Text) | comment | unnamed
@@ -271,26 +272,4 @@ fn read_date(cell: Str, line: Int, event: Str) -> calendar.Day {
   }
 
   date.day_number()
-}
-
-// A hold that's in force and that no record names, and its line in the schedule.
-pub data UnusedHold { name: Text, line: Int }
-
-// A hold only covers the records that name it, so one that none names may have been forgotten.
-pub fn unused_holds(policy: Schedule, records: [Record], today: calendar.Day) -> List<UnusedHold> {
-  claim every name: Text {
-    (any found in result { found.name == name }) == is_forgotten(name, policy, records, today)
-  }
-
-  used = Set.of(records.flat_map(record => record.holds.map(hold => hold.name)))
-  policy.holds.entries()
-    .filter(entry => entry.value.is_in_force(today) and not used.has(entry.value.name))
-    .map(entry => UnusedHold { name: entry.value.name, line: entry.line })
-}
-
-pub fn UnusedHold.as_problem(self) -> Problem {
-  Problem {
-    line: @line,
-    message: "warning: the hold \"{@name}\" is in force, but no record names it",
-  }
 }

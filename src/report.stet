@@ -1,11 +1,12 @@
 // Puts verdicts into words.
 import printf
 import ./calendar { Day, day_text }
-import ./disposal { Verdict }
+import ./coverage { UnusedHold }
+import ./disposal { Hold, Verdict }
 import ./reasoning
-import ./records { Record, UnusedHold }
+import ./records { Record }
 
-pub fn headline(record: Record, verdict: Verdict, today: Day) -> Text {
+pub fn headline(record: Record, holds: [Hold], verdict: Verdict, today: Day) -> Text {
   outcome = match verdict {
     :destroy(date) => "DESTROY. Disposal date: {day_text(date)}."
     :keep(date) => "KEEP. Disposal date: {day_text(date)}."
@@ -14,8 +15,8 @@ pub fn headline(record: Record, verdict: Verdict, today: Day) -> Text {
       "WAITING for {quoted(events)}. Soonest disposal date: {day_text(soonest)}."
     }
     :held => {
-      holds = record.holds.filter(hold => hold.is_in_force(today)).map(hold => hold.name)
-      "ON HOLD. Waiting for {quoted(holds)} to be lifted."
+      in_force = holds.filter(hold => hold.is_in_force(today)).map(hold => hold.name)
+      "ON HOLD. Waiting for {quoted(in_force)} to be lifted."
     }
   }
 
@@ -23,8 +24,8 @@ pub fn headline(record: Record, verdict: Verdict, today: Day) -> Text {
 }
 
 // What goes below a headline, with a blank line after it.
-pub fn details(record: Record, today: Day) -> Text {
-  reasoning.lines(record, today).map(line => as_line("  {line}")).join("") + "\n"
+pub fn details(record: Record, holds: [Hold], today: Day) -> Text {
+  reasoning.lines(record, holds, today).map(line => as_line("  {line}")).join("") + "\n"
 }
 
 pub fn warning(hold: UnusedHold) -> Text {

@@ -9,6 +9,7 @@ import ./fields { Field }
 import ./grammar
 import ./names { Names }
 import ./problems { Problem }
+import ./scopes { Scope }
 import ./statements { Statement, Words }
 
 pub data Rule { name: Text, clause: Clause }
@@ -18,13 +19,14 @@ pub data Schedule {
   fields: Names<Field> = names.declaring<Field>("field"),
   holds: Names<Hold> = names.declaring<Hold>("hold"),
   rules: Names<Frozen<Rule>> = names.declaring<Frozen<Rule>>("rule"),
+  scopes: Map<Text, List<Scope>> = Map(),  // by their hold's name, in the order of their lines
   year_end: YearEnd? = none,
 }
 
 // The columns of the records file that aren't events or fields.
 pub type FixedColumn = record | rule | holds
 
-type Keyword = fiscal | event | field | hold | rule
+type Keyword = fiscal | event | field | hold | rule | scope
 
 fn Schedule.vocabulary(self) -> grammar.Vocabulary {
   grammar.Vocabulary { events: @events, year_end: @year_end }
@@ -52,6 +54,10 @@ fn Schedule.hint(self, problem: Problem) -> Text {
   missed = problem.unknown else return ""
   if missed.kind == event_or_field {
     return names.hint_among(missed.name, @events.spellings() + @fields.spellings())
+  }
+
+  if missed.kind == "field" {
+    return names.hint_among(missed.name, @fields.spellings() + ["rule"])
   }
 
   values = @fields.entries().map(field => field.value.values.hint(problem)).join("")
@@ -114,8 +120,28 @@ pub fn parse(source: Str) -> Schedule {
     schedule.add_rule(name, statement, vocabulary) catch problem { found.push(problem) }
   }
 
+  // After a bad rule, so would the scopes that name it.
   problems.fail_if_any(schedule.with_hints(found))
+
+  schedule.scopes = schedule.read_scopes(all)
   schedule
+}
+
+fn Schedule.read_scopes(self, all: [Statement]) -> Map<Text, List<Scope>> {
+  vocabulary = scopes.Vocabulary { events: @events, fields: @fields, rules: @rules }
+  var by_hold = Map<Text, List<Scope>>(), found = List<Problem>()
+  for statement in all {
+    (some(:scope), name) = split_heading(statement) else continue
+    (hold, scope) = @read_scope(name, statement, vocabulary) catch problem {
+      found.push(problem)
+      continue
+    }
+
+    by_hold.get_or_insert(hold, []).push(scope)
+  }
+
+  problems.fail_if_any(@with_hints(found))
+  by_hold
 }
 
 fn split_heading(statement: Statement) -> (Keyword?, Str) {
@@ -144,16 +170,17 @@ fn Schedule.add_declaration(edit self, statement: Statement) {
 
   (some(keyword), name) = split_heading(statement) else fail Problem {
     line: statement.line,
-    message: `expected "event", "rule", "hold", "field" or "fiscal year ends". To continue a rule, indent the line`,
+    message: `expected "event", "rule", "hold", "field", "scope" or "fiscal year ends". To continue a rule, indent the line`,
   }
 
-  if keyword != :rule { statement.expect_no_stray_line() }
+  if keyword is not :rule | :scope { statement.expect_no_stray_line() }
   match keyword {
     :fiscal => @set_year_end(statement)
     :event => @add_event(name, statement)
     :field => @add_field(name, statement)
     :hold => @add_hold(name, statement)
-    :rule => {}  // It's read once all the events are known.
+    :rule => {}   // It's read once all the events are known.
+    :scope => {}  // It's read once all the rules are.
   }
 }
 
@@ -269,4 +296,24 @@ fn Schedule.add_rule(edit self, name: Str, statement: Statement, vocabulary: gra
 
   clause = grammar.read_rule(statement.body, vocabulary)
   @rules.declare(name, statement.line, Frozen.of(Rule { name, clause }))
+}
+
+// Gives the hold's name as it was declared, and the scope.
+fn Schedule.read_scope(
+  self,
+  name: Str,
+  statement: Statement,
+  vocabulary: scopes.Vocabulary,
+) -> (Text, Scope) {
+  line = statement.line
+  statement.expect_no_stray_line()
+  if statement.body.is_at_end() {
+    fail Problem {
+      line,
+      message: `expected "scope HOLD: ...", with "all records" or a condition after the colon`,
+    }
+  }
+
+  hold = @holds.find(name, line)
+  (hold.name, Scope { line, conditions: scopes.read_conditions(statement.body, vocabulary) })
 }

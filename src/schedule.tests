@@ -35,7 +35,7 @@ test "each bad rule is reported" {
 
 test "a branch that isn't indented is never dropped" {
   expect errors("event a\nrule r: keep until later of a and a\nand 9 years after a") == [
-    `3: expected "event", "rule", "hold", "field" or "fiscal year ends". To continue a rule, indent the line`,
+    `3: expected "event", "rule", "hold", "field", "scope" or "fiscal year ends". To continue a rule, indent the line`,
   ]
 }
 
@@ -141,12 +141,13 @@ fn any_statement(name: Str) -> Text {
     "hold {name}: lifted 2020-01-01",
     "hold {name}",
     "event {name}",
+    "scope h: a from 2015-01-01 through 2019-12-31 and a b from 2015-01-01",
     "field {name}: \"a\" , \"a b\"",
   )
 }
 
 test "commenting out a statement's first line is refused, or changes no other statement" {
-  others = "event a\nevent b\nevent a b\n{any_statement("X")}\n"
+  others = "event a\nevent b\nevent a b\nhold h\n{any_statement("X")}\n"
   words = any_statement("Y").words().list()
   at = each(1..=words.size)
   gap = each("\n  ", "\r\n\n\t", "\n  # note\n\u{a0}", "\u{c} ", "\n")
@@ -211,4 +212,47 @@ test "a field's name has an event's limits, and isn't an event's" {
   expect errors("event a\nfield A: \"x\"") == [`2: "A" is an event, so it can't be a field`]
   expect errors("field A: \"x\"\nevent a") == [`2: "a" is a field, so it can't be an event`]
   expect errors("field a: \"x\"\nfield A: \"y\"") == [`2: the field "A" is already on line 1`]
+}
+
+const scope_names = """
+  event created
+  field department: "Sales", "Legal"
+  rule Files: keep until created
+  hold Smith v. Acme
+
+  """
+
+test "each bad scope is reported, and a misspelled name gets a hint" {
+  expect errors(
+    scope_names + """
+      scope Smith v Acme: all records
+      scope Smith v. Acme: rule is "Files"
+        or "Filse"
+      scope Smith v. Acme: rules is "Files"
+      scope Smith v. Acme: deparment is "Sales"
+      scope Smith v. Acme: department is "Slaes"
+      scope Smith v. Acme: craeted from 2015-01-01
+      scope Smith v. Acme:
+      scope Smith v. Acme all records
+      scope Smith v. Acme: rule is "Files"
+      # scope Smith v. Acme: department is "Legal"
+        and created from 2015-01-01
+      """
+  )
+    == [
+      `5: unknown hold "Smith v Acme". Did you mean "Smith v. Acme"?`,
+      `7: unknown rule "Filse". Did you mean "Files"?`,
+      `8: unknown field "rules". Did you mean "rule"?`,
+      `9: unknown field "deparment". Did you mean "department"?`,
+      `10: unknown department value "Slaes". Did you mean "Sales"?`,
+      `11: unknown event "craeted". Did you mean "created"?`,
+      `12: expected "scope HOLD: ...", with "all records" or a condition after the colon`,
+      `13: expected "scope HOLD: ...", with "all records" or a condition after the colon`,
+      "16: {stray_message}",
+    ]
+}
+
+test "a scope isn't blamed for a mistake in the rule that it names" {
+  expect errors(scope_names + "scope Smith v. Acme: rule is \"R\"\nrule R: keep until xyz")
+    == [`6: unknown event "xyz"`]
 }

@@ -1,8 +1,8 @@
 // For claims: what it means for a schedule to be that of some statements.
 part of schedule
 
-// Whether the schedule has what the statement declares, given the key of the name in it. A rule is
-// read later.
+// Whether the schedule has what the statement declares, given the key of the name in it. A rule or
+// a scope is read later.
 spec fn Schedule.has_declaration(self, statement: Statement, key: Text) -> Bool {
   (some(keyword), name) = split_heading(statement) else return false
   match keyword {
@@ -12,7 +12,7 @@ spec fn Schedule.has_declaration(self, statement: Statement, key: Text) -> Bool 
     :hold => @holds.at_key(key) is some(hold)
       and hold.name == name
       and gives_lifting(statement, hold.lifted)
-    :rule => true
+    :rule | :scope => true
   }
 }
 
@@ -31,7 +31,7 @@ spec fn gives_year_end(statement: Statement, year_end: YearEnd) -> Bool {
 
 spec fn Schedule.has_name(self, keyword: Keyword, key: Text) -> Bool {
   match keyword {
-    :fiscal => false
+    :fiscal | :scope => false
     :event => @events.at_key(key) is not none
     :field => @fields.at_key(key) is not none
     :hold => @holds.at_key(key) is not none

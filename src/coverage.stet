@@ -1,0 +1,85 @@
+// Which holds cover a record: those that its row names, and those whose scopes it may be in.
+import ./calendar { Day }
+import ./clauses
+import ./disposal { Hold }
+import ./problems { Problem }
+import ./records { Record }
+import ./schedule { Schedule }
+import ./scopes { Condition, Scope }
+
+pub type Answer = met | failed | not_known
+
+fn met_if(is_met: Bool) -> Answer {
+  if is_met { :met } else { :failed }
+}
+
+pub fn check(condition: Condition, record: Record, today: Day) -> Answer {
+  match condition {
+    :rule(rules) => met_if(rules.has(record.rule.name))
+    :field(field, wanted) => {
+      values = record.values.get(field) else return :not_known
+      if values.is_empty() { :not_known } else { met_if(values.any(value => wanted.has(value))) }
+    }
+    :event(event, from, through) => {
+      day = clauses.happened_on(event, record.dates, today) else return :not_known
+      met_if((from else day) <= day <= (through else day))
+    }
+  }
+}
+
+// Whether the record is in the scope, or may be.
+pub fn may_be_in(scope: Scope, record: Record, today: Day) -> Bool {
+  scope.conditions.all(condition => check(condition, record, today) != :failed)
+}
+
+// A hold and its scopes.
+pub data Notice { hold: Hold, scopes: List<Scope> }
+
+// The holds that have a scope, in the order of their `hold` statements.
+pub fn notices(policy: Schedule) -> List<Notice> {
+  policy.holds.entries().filter_map(entry => {
+    Notice { hold: entry.value, scopes: try policy.scopes.get(entry.value.name) }
+  })
+}
+
+fn Notice.reaches(self, record: Record, today: Day) -> Bool {
+  @scopes.any(scope => may_be_in(scope, record, today))
+}
+
+// Those that the row names come first.
+pub fn holds_on(record: Record, all: [Notice], today: Day) -> List<Hold> {
+  var holds = record.holds
+  for notice in all {
+    if notice.reaches(record, today) and not record.holds.has(notice.hold) {
+      holds.push(notice.hold)
+    }
+  }
+
+  holds
+}
+
+// A hold that's in force and covers no record, and its line in the schedule.
+pub data UnusedHold { name: Text, line: Int }
+
+// A hold that covers no record may have been forgotten.
+pub fn unused_holds(policy: Schedule, all: [Record], today: Day) -> List<UnusedHold> {
+  claim every name: Text {
+    (any found in result { found.name == name }) == records.is_forgotten(name, policy, all, today)
+  }
+
+  var used = Set.of(all.flat_map(record => record.holds.map(hold => hold.name)))
+  for notice in notices(policy) {
+    if all.any(record => notice.reaches(record, today)) { _ = used.add(notice.hold.name) }
+  }
+
+  policy.holds.entries()
+    .filter(entry => entry.value.is_in_force(today) and not used.has(entry.value.name))
+    .map(entry => UnusedHold { name: entry.value.name, line: entry.line })
+}
+
+pub fn UnusedHold.as_problem(self) -> Problem {
+  Problem {
+    line: @line,
+    message: "warning: the hold \"{@name}\" is in force, but no record names it",
+  }
+}
