@@ -11,7 +11,7 @@ import ./disposal
 import ./problems { Problem, Problems }
 import ./records { Record }
 import ./report
-import ./schedule
+import ./schedule { Schedule }
 
 // Works out when each record may be destroyed.
 data Options {
@@ -53,7 +53,7 @@ spec fn is_count_of(tally: report.Tally, all: [Record], notices: [Notice], today
 
 fn write_report(
   all: [Record],
-  notices: [Notice],
+  policy: Schedule,
   unused: [UnusedHold],
   today: Day,
   is_brief: Bool,
@@ -67,7 +67,7 @@ fn write_report(
     all.get(report.headline.calls.size) is some(next)
       and identical(record, next)
       and day == today
-      and holds == coverage.holds_on(record, notices, today)
+      and holds == coverage.holds_on(record, coverage.notices(policy), today)
       and verdict == disposal.decide(record.rule.clause, record.dates, holds, today)
   }
 
@@ -77,9 +77,10 @@ fn write_report(
 
   // The closing counts are those of the verdicts.
   claim before report.Tally.summary(tally, day) {
-    day == today and is_count_of(tally, all, notices, today)
+    day == today and is_count_of(tally, all, coverage.notices(policy), today)
   }
 
+  notices = coverage.notices(policy)
   var tally = report.Tally.new()
   for index, record in all {
     invariant is_count_of(tally, all[..index], notices, today)
@@ -88,7 +89,7 @@ fn write_report(
     verdict = disposal.decide(record.rule.clause, record.dates, holds, today)
     tally.add(verdict)
     add(report.headline(record, holds, verdict, today))
-    if not is_brief { add(report.details(record, holds, today)) }
+    if not is_brief { add(report.details(record, holds, policy, today)) }
   }
 
   for hold in unused { add(report.warning(hold)) }
@@ -127,9 +128,8 @@ fn run(options: Options) {
   today = (options.today else local_date()).day_number()
   policy = parse_file(options.rules, schedule.parse)
   all = parse_file(options.records, source => records.parse(source, policy))
-  notices = coverage.notices(policy)
   unused = coverage.unused_holds(policy, all, today)
-  io.with_stdout(add => write_report(all, notices, unused, today, options.brief, add))
+  io.with_stdout(add => write_report(all, policy, unused, today, options.brief, add))
 
   // These come last, so that a long report doesn't scroll them away.
   print_problems(options.rules.text(), unused.map(hold => hold.as_problem()))

@@ -246,9 +246,10 @@ test "no slip of one byte in either file clears the record that's on hold" (
 
   today = (time.Date.of(2027, 1, 6) else panic("that's a date")).day_number()
 
-  all = records.parse(records_text, schedule.parse(rules_text)) catch _ { return }
+  policy = schedule.parse(rules_text) catch _ { return }
+  all = records.parse(records_text, policy) catch _ { return }
   for record in all {
-    expect not report.details(record, record.holds, today).is_empty()
+    expect not report.details(record, record.holds, policy, today).is_empty()
     if record.id == "C-4" {
       expect disposal.decide(record.rule.clause, record.dates, record.holds, today) == :held
     }
@@ -540,4 +541,64 @@ test "a mistake in a scope or a cell is never a smaller hold" with scenarios {
     exit_code: 1,
     stderr: "{error}\n",
   })
+}
+
+test "the reasoning gives the scope that a record is in, or may be in" with scenarios {
+  source = """
+    event created
+    event closed
+    field department: "Sales", "Legal"
+    rule Files: keep until 5 years after closed
+    hold Smith v. Acme
+    scope smith v. acme:
+      DEPARTMENT is "Sales" and Created from 2005-01-01
+    scope Smith v. Acme: department is "Legal"
+    """
+  listed = """
+    record,rule,created,closed,department,holds
+    C-1,Files,2005-01-01,2010-03-01,Sales,
+    C-2,Files,,2010-03-01,,
+    C-3,Files,,2010-03-01,Sales; Legal,
+    C-4,Files,2004-12-31,2010-03-01,,
+    C-5,Files,2005-01-01,2010-03-01,Sales,Smith v. Acme
+    """
+  stdout = """
+    C-1: ON HOLD. Waiting for "Smith v. Acme" to be lifted.
+      Rule "Files" keeps it through:
+      2015-03-01           5 years after
+      2010-03-01             closed
+      Hold "Smith v. Acme" hasn't been lifted.
+        In the scope on line 6.
+
+    C-2: ON HOLD. Waiting for "Smith v. Acme" to be lifted.
+      Rule "Files" keeps it through:
+      2015-03-01           5 years after
+      2010-03-01             closed
+      Hold "Smith v. Acme" hasn't been lifted.
+        May be in the scope on line 6. Not known: "department", "created".
+
+    C-3: ON HOLD. Waiting for "Smith v. Acme" to be lifted.
+      Rule "Files" keeps it through:
+      2015-03-01           5 years after
+      2010-03-01             closed
+      Hold "Smith v. Acme" hasn't been lifted.
+        In the scope on line 8.
+
+    C-4: ON HOLD. Waiting for "Smith v. Acme" to be lifted.
+      Rule "Files" keeps it through:
+      2015-03-01           5 years after
+      2010-03-01             closed
+      Hold "Smith v. Acme" hasn't been lifted.
+        May be in the scope on line 8. Not known: "department".
+
+    C-5: ON HOLD. Waiting for "Smith v. Acme" to be lifted.
+      Rule "Files" keeps it through:
+      2015-03-01           5 years after
+      2010-03-01             closed
+      Hold "Smith v. Acme" hasn't been lifted.
+
+    As of 2027-01-06: 0 to destroy, 0 to keep, 0 waiting, 5 on hold.
+
+    """
+  expect_run(source, listed, "--today 2027-01-06", CommandResult { stdout })
 }

@@ -2,14 +2,18 @@
 import time
 import ./calendar { Day, Period, day_text }
 import ./clauses { Clause, Dates, Finding }
+import ./coverage
 import ./disposal { Hold }
 import ./records { Record }
+import ./schedule { Schedule }
+import ./scopes { Scope }
 
 const date_width = "2027-01-06 or later".size
 
 type Explainer { dates: read Dates, today: Day, lines: List<Text> }
 
-pub fn lines(record: Record, holds: [Hold], today: Day) -> List<Text> {
+// `holds` starts with those that the record's row names.
+pub fn lines(record: Record, holds: [Hold], policy: Schedule, today: Day) -> List<Text> {
   var explainer = Explainer {
     dates: record.dates,
     today,
@@ -18,7 +22,7 @@ pub fn lines(record: Record, holds: [Hold], today: Day) -> List<Text> {
 
   explainer.explain(record.rule.clause, 0, "")
 
-  for hold in holds {
+  for index, hold in holds {
     state = match hold.lifted {
       none => "hasn't been lifted"
       some(day) if hold.is_in_force(today) => "is in force through {day_text(day)}"
@@ -26,9 +30,28 @@ pub fn lines(record: Record, holds: [Hold], today: Day) -> List<Text> {
     }
 
     explainer.lines.push("Hold \"{hold.name}\" {state}.")
+    if index >= record.holds.size {
+      explainer.lines.push("  {scope_line(record, policy.scopes[hold.name], today)}")
+    }
   }
 
   explainer.lines
+}
+
+// Gives the first scope that the record is in, or else the first that it may be in.
+fn scope_line(record: Record, of_hold: [Scope], today: Day) -> Text {
+  possible = of_hold
+    .filter(scope => coverage.may_be_in(scope, record, today))
+    .map(scope => (scope.line, unknown_columns(scope, record, today)))
+  (line, unknown) = possible.first_where(found => found.1.is_empty()) else possible[0]
+  if unknown.is_empty() { return "In the scope on line {line}." }
+  "May be in the scope on line {line}. Not known: {unknown.join(", ")}."
+}
+
+fn unknown_columns(scope: Scope, record: Record, today: Day) -> List<Text> {
+  scope.conditions
+    .filter(condition => coverage.check(condition, record, today) == :not_known)
+    .map(condition => "\"{condition.column()}\"")
 }
 
 // `role` says what this clause does for the one that it's a branch of.

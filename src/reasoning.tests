@@ -1,12 +1,11 @@
 import ./dates { day }
-import ./schedule
 
 fn explained(rule: Str, cells: Str) -> Text {
   policy = schedule.parse(
     "fiscal year ends June 30\nevent a\nevent b\nevent c\nhold H\nhold J: lifted 2027-01-06\nrule R: keep until {rule}"
   )
   record = records.parse("record,rule,a,b,c,holds\n1,R,{cells}", policy)[0]
-  lines(record, record.holds, day("2027-01-06"))[1..].join("\n")
+  lines(record, record.holds, policy, day("2027-01-06"))[1..].join("\n")
 }
 
 test "an earlier-of clause says which pending branches matter" {
