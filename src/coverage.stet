@@ -15,7 +15,7 @@ fn met_if(is_met: Bool) -> Answer {
 
 pub fn check(condition: Condition, record: Record, today: Day) -> Answer {
   match condition {
-    :rule(rules) => met_if(rules.has(record.rule.name))
+    :rule(rules) => met_if(rules.has(record.rule.number))
     :field(field, wanted) => {
       values = record.values.get(field) else return :not_known
       if values.is_empty() { :not_known } else { met_if(values.any(value => wanted.has(value))) }
@@ -69,6 +69,7 @@ pub fn unused_holds(policy: Schedule, all: [Record], today: Day) -> List<UnusedH
 
   var used = Set.of(all.flat_map(record => record.holds.map(hold => hold.name)))
   for notice in notices(policy) {
+    if not notice.hold.is_in_force(today) { continue }
     if all.any(record => notice.reaches(record, today)) { _ = used.add(notice.hold.name) }
   }
 

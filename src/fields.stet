@@ -3,15 +3,15 @@ import ./names { Names }
 import ./problems { Problem }
 import ./statements { Words }
 
-// Each of `values` means its own name, as it was declared.
-pub data Field { name: Text, values: Names<Text> }
+// Values are numbered from 0, so that a scope can look one up in a bit set.
+pub data Field { name: Text, values: Names<Size> }
 
 // What a record's cell lists for each field. A blank field is missing, or has no values.
-pub type Values = Map<Text, List<Text>>
+pub type Values = Map<Text, List<Size>>
 
 // Reads the body of a field's statement: names in quotes, with a comma between each two.
 pub fn read_field(name: Str, take words: Words) -> Field {
-  var values = names.declaring<Text>("{name} value")
+  var values = names.declaring<Size>("{name} value")
   loop {
     line = words.line()
     value = words.read_quoted("a value")
@@ -19,7 +19,7 @@ pub fn read_field(name: Str, take words: Words) -> Field {
       fail Problem { line, message: "a value can't contain a quote or a semicolon" }
     }
 
-    values.declare(value, line, value)
+    values.declare(value, line, values.size())
     if not words.eat(",") { break }
   }
 
@@ -28,7 +28,7 @@ pub fn read_field(name: Str, take words: Words) -> Field {
 }
 
 // Whether each name in the cell is a declared value that's listed, and nothing else is listed.
-pub spec fn Field.lists_values(self, cell: Str, listed: [Text]) -> Bool {
+pub spec fn Field.lists_values(self, cell: Str, listed: [Size]) -> Bool {
   (every name in cell.split(';') {
     name.is_blank() or @values.meaning(name.trim()) is some(value) and listed.has(value)
   })
@@ -39,12 +39,12 @@ pub spec fn Field.lists_values(self, cell: Str, listed: [Text]) -> Bool {
     }
 }
 
-// Gives the values that a cell lists, as they were declared.
-pub fn Field.read_cell(self, cell: Str, line: Int) -> List<Text> {
+// Gives the values that a cell lists.
+pub fn Field.read_cell(self, cell: Str, line: Int) -> List<Size> {
   claim if succeeds { @lists_values(cell, result) }
   claim if fails problem { problem.line == line }
 
-  var listed = List<Text>()
+  var listed = List<Size>()
   for name in cell.split(';') {
     if not name.is_blank() { listed.push(@values.find(name.trim(), line)) }
   }

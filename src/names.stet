@@ -85,6 +85,8 @@ pub fn Names.is_empty(self) -> Bool {
   @by_key.is_empty()
 }
 
+pub fn Names.size(self) -> Size { @by_key.size }
+
 pub fn Names.has(self, name: Str) -> Bool { @by_key.has(key(name)) }
 
 // In the order that they were declared.

@@ -188,7 +188,7 @@ fn read_record(row: [Text], line: Int, columns: [Column], policy: Schedule) -> R
   }
 
   var id = "", rule: Frozen<Rule>? = none, dates = Map<Text, calendar.Day>(), holds = List<Hold>()
-  var values = Map<Text, List<Text>>()
+  var values = Map<Text, List<Size>>()
   for index, column in columns {
     invariant every event, _ in dates {
       any i in 0..index { columns[i] == :event(event) }

@@ -97,7 +97,7 @@ const rules_with_fields =
 test "a cell lists any number of its field's values" {
   source = "record,rule,TEAM\nA,Files, legal ;;SALES;\nB,Files,\nC,Files, ; "
   [a, b, c] = parse(source, schedule.parse(rules_with_fields)) else panic("there are three")
-  expect a.values == Map.of_pairs([("Team", List<Text>() + ["Legal", "Sales"])])
+  expect a.values.size == 1 and a.values["Team"] == [1, 0]
   expect b.values.is_empty() and c.values["Team"].is_empty()
 }
 

@@ -12,7 +12,8 @@ import ./problems { Problem }
 import ./scopes { Scope }
 import ./statements { Statement, Words }
 
-pub data Rule { name: Text, clause: Clause }
+// Rules are numbered from 0, so that a scope can look one up in a bit set.
+pub data Rule { name: Text, number: Size, clause: Clause }
 
 pub data Schedule {
   events: Names<Text> = names.declaring<Text>("event"),
@@ -295,7 +296,7 @@ fn Schedule.add_rule(edit self, name: Str, statement: Statement, vocabulary: gra
   }
 
   clause = grammar.read_rule(statement.body, vocabulary)
-  @rules.declare(name, statement.line, Frozen.of(Rule { name, clause }))
+  @rules.declare(name, statement.line, Frozen.of(Rule { name, number: @rules.size(), clause }))
 }
 
 // Gives the hold's name as it was declared, and the scope.

@@ -170,7 +170,7 @@ test "a name that couldn't be used is refused" {
 }
 
 fn values_of(body: Str) -> List<Text> {
-  parse("field Team: {body}").fields.find("team", 1).values.entries().map(entry => entry.value)
+  parse("field Team: {body}").fields.find("team", 1).values.spellings()
 }
 
 test "a value is kept as it was written, whatever words and marks it has" {

@@ -7,6 +7,7 @@
 //
 // A name can contain "is", "from" or "through", but never "and". So a range is looked for at the
 // end of its condition, and only an "is" that's followed by a quote starts a list.
+import bitset { BitSet }
 import time
 import ./calendar { Day }
 import ./fields { Field }
@@ -15,11 +16,8 @@ import ./problems { Problem }
 import ./schedule { Rule }
 import ./statements { Token, Words, written }
 
-// Each name is spelled as it was declared. A range includes both of its days.
-pub type Condition =
-  | rule(Set<Text>)
-  | field(Text, Set<Text>)
-  | event(Text, from: Day?, through: Day?)
+// A set has the numbers of rules or values. A range includes both of its days.
+pub type Condition = rule(BitSet) | field(Text, BitSet) | event(Text, from: Day?, through: Day?)
 
 // "all records" has no conditions. `line` is where the statement starts.
 pub data Scope { line: Int, conditions: List<Condition> }
@@ -128,13 +126,13 @@ fn read_list(edit words: Words, name_size: Size, vocabulary: Vocabulary) -> Cond
   column = words.read_written(name_size)
   words.expect_phrase("is")
   if names.key(column) == "rule" {
-    rules = read_names(edit words).map(name => vocabulary.rules.find(name.text, name.line).name)
-    return :rule(Set.of(rules))
+    rules = read_names(edit words).map(name => vocabulary.rules.find(name.text, name.line).number)
+    return :rule(BitSet.of(rules))
   }
 
   field = vocabulary.fields.find(column, line)
-  values: List<Text> = read_names(edit words).map(name => field.values.find(name.text, name.line))
-  :field(field.name, Set.of(values))
+  values = read_names(edit words).map(name => field.values.find(name.text, name.line))
+  :field(field.name, BitSet.of(values))
 }
 
 data Quoted { text: Text, line: Int }

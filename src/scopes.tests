@@ -30,8 +30,6 @@ fn refusal(text: Str) -> Text {
   "accepted"
 }
 
-fn set_of(listed: [Text]) -> Set<Text> { Set.of(listed) }
-
 test "all records has no conditions, and stands alone" {
   expect parsed(each("all records", "ALL\n  Records.")).is_empty()
   expect refusal(each("all", `all records and team is "Sales"`, `team is "Sales" and all records`))
@@ -45,9 +43,9 @@ test "conditions are joined by and, and names by or" {
       AND what it is is "memo" and created from 2015-01-01 through 2015-01-01.
     """)
     == [
-      :rule(set_of(["Tax (state), or federal", `5" disks`])),
-      :field("Team", set_of(["Research and Development", "Lee, A.", "from 2015-01-01 and on"])),
-      :field("what it is", set_of(["Memo"])),
+      :rule(BitSet.of([0, 1])),
+      :field("Team", BitSet.of([1, 2, 3])),
+      :field("what it is", BitSet.of([0])),
       :event("created", day("2015-01-01"), day("2015-01-01")),
     ]
 }

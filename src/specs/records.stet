@@ -76,7 +76,7 @@ spec fn gives_date(cell: Str, day: calendar.Day?) -> Bool {
 }
 
 // A field's values are the ones in its cell, each of which was declared for it.
-spec fn gives_values(cell: Str, values: List<Text>?, name: Text, policy: Schedule) -> Bool {
+spec fn gives_values(cell: Str, values: List<Size>?, name: Text, policy: Schedule) -> Bool {
   if cell.is_empty() { return values is none }
   policy.fields.meaning(name) is some(field)
     and values is some(listed)
