@@ -169,11 +169,7 @@ test "a verdict with no holds matches the model's" (rule: model.Rule, case: mode
   expect_to_match_model(rule, model.Case { ..case, holds: [:absent, :absent] })
 }
 
-test "the whole report matches the model's, however the files are laid out" (
-  office: Office,
-  seed: u32,
-  is_brief: Bool,
-) with scenarios {
+fn expect_whole_report(office: Office, seed: u32, is_brief: Bool) {
   files = office.files(seed)
   with_tool(() => {
     write_file("rules", files.rules.contents())
@@ -184,6 +180,23 @@ test "the whole report matches the model's, however the files are laid out" (
       stderr: office.warnings(files.rules),
     }
   })
+}
+
+test "the whole report matches the model's, however the files are laid out" (
+  office: Office,
+  seed: u32,
+  is_brief: Bool,
+) with scenarios {
+  expect_whole_report(office, seed, is_brief)
+}
+
+// A scope puts many records on hold, which hides their dates.
+test "the whole report matches the model's, with no scopes" (
+  office: Office,
+  seed: u32,
+  is_brief: Bool,
+) with scenarios {
+  expect_whole_report(Office { ..office, scopes: [] }, seed, is_brief)
 }
 
 type Slip = added | dropped | changed | swapped

@@ -1,5 +1,5 @@
-// A slow, plain version of the program, written from SPEC.md and README.md. It calls none of the
-// program's code, and turns the calendar's pages one day at a time.
+// A slow, plain version of the program, written from SPEC.md, README.md and the tickets. It calls
+// none of the program's code, and turns the calendar's pages one day at a time.
 
 // (year, month, day), which compare in order of time.
 pub type Date = (Int, Int, Int)
@@ -103,6 +103,11 @@ pub type HoldState = absent | open | lifted(When)
 
 pub data Case { fiscal_year: FiscalYear, today: When, events: [When?; 3], holds: [HoldState; 2] }
 
+// A hold in its place among a record's holds, and what the reasoning says below it.
+pub data Listing { hold: Int, note: Text = "" }
+
+const both_named: List<Listing> = [Listing { hold: 0 }, Listing { hold: 1 }]
+
 fn Case.happened(self, event: Event) -> Date? {
   when = try @events[Int(event)]
   if when.date <= @today.date { when.date } else { none }
@@ -136,13 +141,13 @@ fn Case.awaited(self, rule: Rule) -> List<Event> {
   }
 }
 
-pub fn Case.verdict(self, rule: Rule) -> Text {
+pub fn Case.verdict(self, rule: Rule, listings: [Listing] = both_named) -> Text {
   var in_force = List<Text>(), last_kept = @soonest(rule)
-  for index, hold in @holds {
-    match hold {
+  for listing in listings {
+    match @holds[listing.hold] {
       :absent => {}
       :lifted(when) if when.date < @today.date => if when.date > last_kept { last_kept = when.date }
-      :open | :lifted(_) => in_force.push("\"{hold_names[index]}\"")
+      :open | :lifted(_) => in_force.push("\"{hold_names[listing.hold]}\"")
     }
   }
 
@@ -206,18 +211,85 @@ fn Case.steps(self, rule: Rule, indent: Str, mark: Str) -> Text {
 }
 
 // All that goes below a verdict.
-pub fn Case.reasoning(self, rule_name: Str, rule: Rule) -> Text {
+pub fn Case.reasoning(self, rule_name: Str, rule: Rule, listings: [Listing] = both_named) -> Text {
   var lines = "  Rule \"{rule_name}\" keeps it through:\n" + @steps(rule, "", "")
-  for index, hold in @holds {
-    state = match hold {
+  for listing in listings {
+    state = match @holds[listing.hold] {
       :absent => continue
       :open => "hasn't been lifted"
       :lifted(when) if when.date < @today.date => "was lifted on {text(when.date)}"
       :lifted(when) => "is in force through {text(when.date)}"
     }
 
-    lines += "  Hold \"{hold_names[index]}\" {state}.\n"
+    lines += "  Hold \"{hold_names[listing.hold]}\" {state}.\n{listing.note}"
   }
 
   lines + "\n"
+}
+
+pub const rule_names: List<Text> = ["Contracts", "Tax returns", "Injury reports"]
+
+pub table Field | title: Str      | values: [Str; 3] {
+  department    | "department"    | ["Sales", "Legal (US)", "Research and Development"]
+  custodian     | "who it is for" | ["Okafor, B.", "Park or Kim", "Smith: senior"]
+}
+
+pub type Choice = Int where 0 <= it <= 2
+
+// `more` is a second rule or value. A range's days may come in either order.
+pub type Condition =
+  | rule(Choice, more: Choice?)
+  | field(Field, Choice, more: Choice?)
+  | from(Event, When)
+  | through(Event, When)
+  | between(Event, When, When)
+
+pub fn Condition.column(self) -> Text {
+  match self {
+    :rule(_, _) => "rule"
+    :field(field, _, _) => field.title
+    :from(event, _) | :through(event, _) | :between(event, _, _) => event.title
+  }
+}
+
+// What a row says about a record, apart from its holds.
+pub data Facts { rule: Choice, events: [When?; 3], values: [Values; 2] }
+
+type Values = List<Choice> where it.size <= 3
+
+// It's none if that isn't known.
+fn Facts.meets(self, condition: Condition, today: When) -> Bool? {
+  (event, first, last) = match condition {
+    :rule(rule, more) => return @rule == rule or more == @rule
+    :field(field, value, more) => {
+      values = @values[Int(field)]
+      if values.is_empty() { return none }
+      return values.any(listed => listed == value or more == listed)
+    }
+    :from(event, when) => (event, when.date, (9999, 12, 31))
+    :through(event, when) => (event, (0, 1, 1), when.date)
+    :between(event, a, b) => (event, min(a.date, b.date), max(a.date, b.date))
+  }
+
+  date = (try @events[Int(event)]).date
+  if date > today.date { none } else { first <= date and date <= last }
+}
+
+// What the reasoning says about a hold's scopes, given by their lines. It's none if the record is
+// outside them all.
+pub fn Facts.note(self, scopes: [(Int, List<Condition>)], today: When) -> Text? {
+  for (line, conditions) in scopes {
+    if conditions.all(condition => @meets(condition, today) == true) {
+      return "    In the scope on line {line}.\n"
+    }
+  }
+
+  for (line, conditions) in scopes {
+    if conditions.any(condition => @meets(condition, today) == false) { continue }
+    unknown = conditions.filter(condition => @meets(condition, today) is none)
+    columns = unknown.map(condition => "\"{condition.column()}\"").join(", ")
+    return "    May be in the scope on line {line}. Not known: {columns}.\n"
+  }
+
+  none
 }

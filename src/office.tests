@@ -1,15 +1,28 @@
 // A generated schedule with its records, the files that hold them, and the report that they should
 // get. A seed picks the layout: the order of statements and columns, and each choice of wording.
 import random
-import ./model { Case, Event, FiscalYear, HoldState, Rule, When, hold_names }
-
-const rule_names: List<Text> = ["Contracts", "Tax returns", "Injury reports"]
-
-type RuleIndex = Int where 0 <= it <= 2
+import ./model {
+  Case, Choice, Condition, Event, Facts, Field, FiscalYear, HoldState, Listing, Rule, When,
+  hold_names, rule_names,
+}
 
 // `holds` is optional so that most records have none in force, which would hide their dates.
-pub data Record { rule: RuleIndex, events: [When?; 3], holds: [Bool; 2]? }
+pub data Record { facts: Facts, holds: [Bool; 2]? }
 
+type HoldIndex = Int where 0 <= it <= 1
+pub data Scope { hold: HoldIndex, drawn: [Condition?; 3] }
+
+// A scope can only have one condition on each column.
+fn Scope.conditions(self) -> List<Condition> {
+  var kept = List<Condition>()
+  for condition in @drawn.filter_map(drawn => drawn) {
+    if not kept.any(other => other.column() == condition.column()) { kept.push(condition) }
+  }
+
+  kept
+}
+
+type Scopes = List<Scope> where it.size <= 4
 type Records = List<Record> where it.size <= 6
 
 pub data Office {
@@ -17,25 +30,46 @@ pub data Office {
   today: When,
   liftings: [When?; 2],
   rules: [Rule; 3],
+  scopes: Scopes,
   records: Records,
 }
 
-fn Record.is_under(self, hold: Int) -> Bool { @holds is some(holds) and holds[hold] }
+fn Record.names(self, hold: Int) -> Bool { @holds is some(holds) and holds[hold] }
 
-fn Office.hold_state(self, record: Record, hold: Int) -> HoldState {
-  if not record.is_under(hold) { return :absent }
+// The holds that cover the record, in the order that the report lists them.
+fn Office.listings(self, record: Record, rules: Draft) -> List<Listing> {
+  var listings = List<Listing>()
+  for hold in 0..2 {
+    if record.names(hold) { listings.push(Listing { hold }) }
+  }
+
+  for (hold, _) in rules.hold_lines {
+    scopes = rules.scope_lines
+      .filter(((scope, _)) => @scopes[scope].hold == hold)
+      .map(((scope, line)) => (line, @scopes[scope].conditions()))
+    if not record.names(hold) and record.facts.note(scopes, @today) is some(note) {
+      listings.push(Listing { hold, note })
+    }
+  }
+
+  listings
+}
+
+fn Office.hold_state(self, hold: Int) -> HoldState {
   if @liftings[hold] is some(when) { :lifted(when) } else { :open }
 }
 
 pub fn Office.report(self, rules: Draft, is_brief: Bool) -> Text {
   var text = "", verdicts = List<Text>()
   for index, record in @records {
-    holds = [@hold_state(record, 0), @hold_state(record, 1)]
-    case = Case { fiscal_year: @fiscal_year, today: @today, events: record.events, holds }
-    verdict = case.verdict(@rules[record.rule])
+    Facts { rule, events, .. } = record.facts
+    holds = [@hold_state(0), @hold_state(1)]
+    case = Case { fiscal_year: @fiscal_year, today: @today, events, holds }
+    listings = @listings(record, rules)
+    verdict = case.verdict(@rules[rule], listings)
     text += "R-{index}: {verdict}\n"
     if not is_brief {
-      text += case.reasoning(rule_names[record.rule], @rules[record.rule])
+      text += case.reasoning(rule_names[rule], @rules[rule], listings)
     }
 
     verdicts.push(verdict)
@@ -58,9 +92,8 @@ fn Office.forgotten_holds(self, rules: Draft) -> List<(Text, Int)> {
   var forgotten = List<(Text, Int)>()
   for (hold, line) in rules.hold_lines {
     is_lifted = @liftings[hold] is some(when) and when.date < @today.date
-    if not is_lifted and not @records.any(record => record.is_under(hold)) {
-      forgotten.push((hold_names[hold], line))
-    }
+    is_used = @records.any(record => @listings(record, rules).any(listing => listing.hold == hold))
+    if not is_lifted and not is_used { forgotten.push((hold_names[hold], line)) }
   }
 
   forgotten
@@ -84,6 +117,7 @@ pub type Draft {
   line_ending: Text,
   text: Text = "",
   hold_lines: List<(Int, Int)> = [],
+  scope_lines: List<(Int, Int)> = [],
   row_line: Int? = none,  // A row's mistakes are reported on the line where it starts.
   pub readonly mentions: List<Mention> = [],
 }
@@ -168,16 +202,79 @@ fn Draft.add_choice(edit self, opening: Str, branches: [Rule]) {
   }
 }
 
-type Statement = fiscal_year | event(Event) | hold(Int) | rule(Int)
+fn Draft.add_quoted(edit self, after: Str, kind: Str, name: Str) {
+  @add_words(after)
+  @text += "\""
+  @add_name(kind, name)
+  @text += "\""
+  @add_gap()
+}
+
+fn Draft.add_condition(edit self, condition: Condition) {
+  if @rng.chance(0.2) { @add_words("the") }
+  match condition {
+    :rule(_, _) => @add_one_of(["rule", "RULE"])
+    :field(field, _, _) => @add_name("field", field.title)
+    :from(event, _) | :through(event, _) | :between(event, _, _) => @add_name("event", event.title)
+  }
+
+  @add_gap()
+  match condition {
+    :rule(rule, more) => {
+      @add_quoted("is", "rule", rule_names[rule])
+      if more is some(other) { @add_quoted("or", "rule", rule_names[other]) }
+    }
+    :field(field, value, more) => {
+      @add_quoted("is", "{field.title} value", field.values[value])
+      if more is some(other) {
+        @add_quoted("or", "{field.title} value", field.values[other])
+      }
+    }
+    :from(_, when) => @add_words("from {model.text(when.date)}")
+    :through(_, when) => @add_words("through {model.text(when.date)}")
+    :between(_, a, b) =>
+      @add_words("from {model.text(min(a.date, b.date))} through {model.text(max(a.date, b.date))}")
+  }
+}
+
+fn Draft.add_scope(edit self, scope: Scope) {
+  @text += "scope "
+  @add_name("hold", hold_names[scope.hold])
+  @text += ":"
+  @add_gap()
+  if scope.conditions().is_empty() { @add_words("all records") }
+  for index, condition in scope.conditions() {
+    if index > 0 { @add_words("and") }
+    @add_condition(condition)
+  }
+
+  @add_one_of(["", "."])
+}
+
+type Statement = fiscal_year | event(Event) | field(Field) | hold(Int) | rule(Int) | scope(Int)
 
 fn Draft.add_schedule(edit self, office: Office) {
   var statements: List<Statement> = [:fiscal_year, :hold(0), :hold(1), :rule(0), :rule(1), :rule(2)]
   for event in Event.all { statements.push(:event(event)) }
+  for field in Field.all { statements.push(:field(field)) }
+  for index in 0..office.scopes.size { statements.push(:scope(index)) }
   @rng.shuffle(edit statements)
   for statement in statements {
     match statement {
       :fiscal_year => @text += "fiscal year ends {office.fiscal_year.text}"
       :event(event) => @text += "event {event.title}"
+      :field(field) => {
+        @text += "field {field.title}"
+        for index, value in field.values {
+          @text += if index == 0 { ":" } else { "," }
+          if @rng.chance(0.8) { @add_gap() }
+          @text += "\"{value}\""
+        }
+      }
+      :scope(index) => {
+        @scope_lines.push((index, @line()))
+        @add_scope(office.scopes[index])
+      }
       :hold(index) => {
         @hold_lines.push((index, @line()))
         @text += "hold {hold_names[index]}"
@@ -198,13 +295,18 @@ fn Draft.add_schedule(edit self, office: Office) {
   }
 }
 
-type Column = record | rule | holds | event(Event) | comment | unnamed
+type Column = record | rule | holds | event(Event) | field(Field) | comment | unnamed
 
 fn Draft.add_records(edit self, records: [Record]) {
   var columns: List<Column> = [:record, :rule, :holds]
   for event in Event.all {
-    is_used = records.any(record => record.events[Int(event)] is not none)
+    is_used = records.any(record => record.facts.events[Int(event)] is not none)
     if is_used or @rng.chance(0.5) { columns.push(:event(event)) }
+  }
+
+  for field in Field.all {
+    is_used = records.any(record => not record.facts.values[Int(field)].is_empty())
+    if is_used or @rng.chance(0.5) { columns.push(:field(field)) }
   }
 
   for extra in [Column.comment, :comment, :unnamed] {
@@ -238,7 +340,8 @@ fn Draft.add_title(edit self, column: Column) {
     :record => @add_one_of(["record", "Record"])
     :rule => @add_one_of(["rule", "RULE"])
     :holds => @add_one_of(["holds", "Holds "])
-    :event(event) => @add_name("event", event.title)
+    :event(event) => @add_name("event or field", event.title)
+    :field(field) => @add_name("event or field", field.title)
     :comment => @add_one_of(["# audit", "#holds"])
     :unnamed => {}
   }
@@ -247,11 +350,20 @@ fn Draft.add_title(edit self, column: Column) {
 fn Draft.add_cell(edit self, column: Column, id: Str, record: Record) {
   match column {
     :record => @text += id
-    :rule => @add_name("rule", rule_names[record.rule])
+    :rule => @add_name("rule", rule_names[record.facts.rule])
     :holds => @add_holds(record)
     :event(event) => {
-      date = record.events[Int(event)].map(when => model.text(when.date)) else ""
+      date = record.facts.events[Int(event)].map(when => model.text(when.date)) else ""
       @add_one_of([date, " {date} ", "\"{date}\""])
+    }
+    :field(field) => {
+      @add_one_of(["\"", "\";"])
+      for index, value in record.facts.values[Int(field)] {
+        if index > 0 { @add_one_of([";", " ; ", ";;"]) }
+        @add_name("{field.title} value", field.values[value])
+      }
+
+      @text += "\""
     }
     :comment => @add_one_of(["", "2000-01-01", "Tax inquiry", "\"Box 1,\nshelf 2\""])
     :unnamed => @add_one_of(["", " "])
@@ -261,7 +373,7 @@ fn Draft.add_cell(edit self, column: Column, id: Str, record: Record) {
 fn Draft.add_holds(edit self, record: Record) {
   @add_one_of(["\"", "\";"])
   for index, name in hold_names {
-    if not record.is_under(index) { continue }
+    if not record.names(index) { continue }
     for _ in 0..@rng.between(1, 2) {
       @add_name("hold", name)
       @add_one_of([";", " ; ", ";;"])
