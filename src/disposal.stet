@@ -80,3 +80,27 @@ pub fn decide(clause: Clause, dates: Dates, holds: [Hold], today: Day) -> Verdic
   date = calendar.day_after(if last_held is some(day) { max(day, found.day) } else { found.day })
   if date <= today { :destroy(date) } else { :keep(date) }
 }
+
+// Whether a record with this verdict is kept at least as long as one with the other.
+pub spec fn is_no_sooner(verdict: Verdict, other: Verdict) -> Bool {
+  match other {
+    :destroy(date) => verdict is :held or verdict is :destroy(later) and later >= date
+    :keep(_) | :waiting(_) | :held => verdict is :held or verdict == other
+  }
+}
+
+// Another hold never brings disposal forward, and the order of the holds doesn't matter.
+pub proof fn more_holds_never_hasten(
+  clause: Clause,
+  dates: Dates,
+  fewer: [Hold],
+  more: [Hold],
+  today: Day,
+) {
+  require today < calendar.beyond, every hold in fewer { more.has(hold) }
+
+  claim is_no_sooner(decide(clause, dates, more, today), decide(clause, dates, fewer, today))
+  claim if (every hold in more { fewer.has(hold) }) {
+    decide(clause, dates, more, today) == decide(clause, dates, fewer, today)
+  }
+}

@@ -11,6 +11,8 @@ pub type Values = Map<Text, List<Size>>
 
 // Reads the body of a field's statement: names in quotes, with a comma between each two.
 pub fn read_field(name: Str, take words: Words) -> Field {
+  claim if succeeds { result.name == name }
+
   var values = names.declaring<Size>("{name} value")
   loop {
     line = words.line()
@@ -45,7 +47,18 @@ pub fn Field.read_cell(self, cell: Str, line: Int) -> List<Size> {
   claim if fails problem { problem.line == line }
 
   var listed = List<Size>()
-  for name in cell.split(';') {
+  parts = cell.split(';').list()
+  for index, name in parts {
+    invariant every done in parts[..index] {
+      done.is_blank() or @values.meaning(done.trim()) is some(value) and listed.has(value)
+    }
+
+    invariant every value in listed {
+      any done in parts {
+        not done.is_blank() and @values.meaning(done.trim()) == value
+      }
+    }
+
     if not name.is_blank() { listed.push(@values.find(name.trim(), line)) }
   }
 

@@ -103,12 +103,15 @@ fn print_problems(file_name: Str, found: [Problem]) {
 }
 
 fn run(options: Options) {
-  // Nothing is printed unless both files were read without a mistake, and then it's their records.
+  // Nothing is printed unless both files were read without a mistake, and then it's their
+  // records and scopes.
   claim never uses Stdout except [io.with_stdout]
   claim before io.with_stdout(_) { records.parse returned _ }
-  claim before write_report(all, _, _, _, _, _) {
+  claim before write_report(all, used, _, _, _, _) {
     any records.parse(_, policy) returned parsed {
-      identical(parsed[..], all) and any schedule.parse(_) returned read { identical(read, policy) }
+      identical(parsed[..], all)
+        and identical(used, policy)
+        and any schedule.parse(_) returned read { identical(read, policy) }
     }
   }
 
@@ -120,7 +123,8 @@ fn run(options: Options) {
   claim before write_report(all, _, unused, today, _, _) {
     any schedule.parse(_) returned policy {
       every name: Text {
-        (any hold in unused { hold.name == name }) == records.is_forgotten(name, policy, all, today)
+        (any hold in unused { hold.name == name })
+          == coverage.is_forgotten(name, policy, all, today)
       }
     }
   }

@@ -157,6 +157,8 @@ fn Schedule.add_declaration(edit self, statement: Statement) {
   claim old @year_end is none or @year_end == old @year_end
   claim every key: Text {
     ((old self).events.at_key(key) is none or @events.at_key(key) == (old self).events.at_key(key))
+      and ((old self).fields.at_key(key) is none
+        or identical(@fields.at_key(key), (old self).fields.at_key(key)))
       and ((old self).holds.at_key(key) is none
         or @holds.at_key(key) == (old self).holds.at_key(key))
   }

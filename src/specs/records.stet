@@ -94,20 +94,3 @@ spec fn lists_holds(cell: Str, holds: [Hold], policy: Schedule) -> Bool {
 spec fn is_among(name: Str, holds: [Hold], policy: Schedule) -> Bool {
   name.is_blank() or policy.holds.meaning(name.trim()) is some(hold) and holds.has(hold)
 }
-
-// Whether the schedule has a hold of this name that's in force and covers none of the records.
-pub spec fn is_forgotten(
-  name: Text,
-  policy: Schedule,
-  records: [Record],
-  today: calendar.Day,
-) -> Bool {
-  (any key: Text {
-    policy.holds.at_key(key) is some(hold)
-      and hold.name == name
-      and (hold.lifted is not some(lifted) or today <= lifted)
-  })
-    and every record in records {
-      every hold in record.holds { hold.name != name }
-    }
-}

@@ -1,0 +1,146 @@
+// For claims: what it means for a hold to cover a record.
+part of coverage
+
+// Whether something that's known about the record fails the condition.
+spec fn rules_out(condition: Condition, record: Record, today: Day) -> Bool {
+  match condition {
+    :rule(rules) => not rules.has(record.rule.number)
+    :field(field, wanted) => record.values.get(field) is some(values)
+      and values.size > 0
+      and every value in values { not wanted.has(value) }
+    :event(event, from, through) => record.dates.get(event) is some(day)
+      and day <= today
+      and ((from is some(first) and day < first) or (through is some(last) and day > last))
+  }
+}
+
+spec fn is_outside(scope: Scope, record: Record, today: Day) -> Bool {
+  any condition in scope.conditions { rules_out(condition, record, today) }
+}
+
+spec fn is_declared(hold: Hold, policy: Schedule) -> Bool {
+  any key: Text { policy.holds.at_key(key) == hold }
+}
+
+// Whether the record isn't outside all the scopes of the hold that has this name.
+spec fn is_in_reach(record: Record, name: Text, policy: Schedule, today: Day) -> Bool {
+  policy.scopes.get(name) is some(of_hold)
+    and any scope in of_hold { not is_outside(scope, record, today) }
+}
+
+pub spec fn covers(hold: Hold, record: Record, policy: Schedule, today: Day) -> Bool {
+  record.holds.has(hold)
+    or is_declared(hold, policy) and is_in_reach(record, hold.name, policy, today)
+}
+
+// Whether the schedule has a hold of this name that's in force and covers none of the records.
+pub spec fn is_forgotten(name: Text, policy: Schedule, all: [Record], today: Day) -> Bool {
+  is_unnamed(name, policy, all, today)
+    and every record in all { not is_in_reach(record, name, policy, today) }
+}
+
+// Whether it has one that's in force and that no row names.
+spec fn is_unnamed(name: Text, policy: Schedule, all: [Record], today: Day) -> Bool {
+  (any key: Text {
+    policy.holds.at_key(key) is some(hold)
+      and hold.name == name
+      and (hold.lifted is not some(lifted) or today <= lifted)
+  })
+    and every record in all {
+      every hold in record.holds { hold.name != name }
+    }
+}
+
+// A record's holds are just those that cover it.
+pub proof fn holds_are_those_that_cover(record: Record, policy: Schedule, today: Day) {
+  claim every hold: Hold {
+    holds_on(record, notices(policy), today).has(hold) == covers(hold, record, policy, today)
+  }
+}
+
+// Whether `truth` is the record with anything at all in its blanks, and in its future dates.
+spec fn could_be(truth: Record, record: Record, today: Day) -> Bool {
+  truth.rule.number == record.rule.number
+    and (every field, values in record.values {
+      values.is_empty() or truth.values.get(field) == values
+    })
+    and every event, day in record.dates { day > today or truth.dates.get(event) == day }
+}
+
+// Whether a record that has no unknowns meets the condition.
+spec fn meets(truth: Record, condition: Condition) -> Bool {
+  match condition {
+    :rule(rules) => rules.has(truth.rule.number)
+    :field(field, wanted) => truth.values.get(field) is some(values)
+      and any value in values { wanted.has(value) }
+    :event(event, from, through) => truth.dates.get(event) is some(day)
+      and (from is not some(first) or first <= day)
+      and (through is not some(last) or day <= last)
+  }
+}
+
+// No record is cleared while a hold that's in force could cover it, whatever its blanks turn out
+// to be.
+pub proof fn blanks_never_escape_a_hold(
+  record: Record,
+  truth: Record,
+  hold: Hold,
+  scope: Scope,
+  policy: Schedule,
+  today: Day,
+) {
+  require today < calendar.beyond, could_be(truth, record, today)
+  require is_declared(hold, policy), hold.lifted is not some(lifted) or today <= lifted
+  require policy.scopes.get(hold.name) is some(of_hold)
+    and any other in of_hold { identical(other, scope) }
+  require every condition in scope.conditions { meets(truth, condition) }
+
+  claim disposal.decide(
+    record.rule.clause,
+    record.dates,
+    holds_on(record, notices(policy), today),
+    today,
+  ) == :held
+
+  holds_are_those_that_cover(record, policy, today)
+}
+
+// Whether the hold has a scope with these conditions, on whatever line.
+spec fn has_scope(policy: Schedule, name: Text, conditions: List<Condition>) -> Bool {
+  policy.scopes.get(name) is some(of_hold)
+    and any scope in of_hold { identical(scope.conditions, conditions) }
+}
+
+// Adding a scope never brings a record's disposal forward, and never changes the verdict of a
+// record that's outside it.
+pub proof fn a_new_scope_only_delays(
+  record: Record,
+  before: Schedule,
+  after: Schedule,
+  hold_name: Text,
+  added: Scope,
+  today: Day,
+) {
+  require today < calendar.beyond
+  require every key: Text { after.holds.at_key(key) == before.holds.at_key(key) }
+  require every name, of_hold in before.scopes {
+    every scope in of_hold { has_scope(after, name, scope.conditions) }
+  }
+
+  require every name, of_hold in after.scopes {
+    every scope in of_hold {
+      has_scope(before, name, scope.conditions) or name == hold_name and identical(scope, added)
+    }
+  }
+
+  spec fewer = holds_on(record, notices(before), today)
+  spec more = holds_on(record, notices(after), today)
+  spec was = disposal.decide(record.rule.clause, record.dates, fewer, today)
+  spec now = disposal.decide(record.rule.clause, record.dates, more, today)
+  claim disposal.is_no_sooner(now, was)
+  claim if is_outside(added, record, today) { now == was }
+
+  holds_are_those_that_cover(record, before, today)
+  holds_are_those_that_cover(record, after, today)
+  disposal.more_holds_never_hasten(record.rule.clause, record.dates, fewer, more, today)
+}
