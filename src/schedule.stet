@@ -15,12 +15,15 @@ import ./statements { Statement, Words }
 // Rules are numbered from 0, so that a scope can look one up in a bit set.
 pub data Rule { name: Text, number: Size, clause: Clause }
 
+// By their hold's name, and in the order of their lines.
+pub type Scopes = Map<Text, List<Scope>>
+
 pub data Schedule {
   events: Names<Text> = names.declaring<Text>("event"),
   fields: Names<Field> = names.declaring<Field>("field"),
   holds: Names<Hold> = names.declaring<Hold>("hold"),
   rules: Names<Frozen<Rule>> = names.declaring<Frozen<Rule>>("rule"),
-  scopes: Map<Text, List<Scope>> = Map(),  // by their hold's name, in the order of their lines
+  scopes: Scopes = Map(),
   year_end: YearEnd? = none,
 }
 
@@ -31,6 +34,10 @@ type Keyword = fiscal | event | field | hold | rule | scope
 
 fn Schedule.vocabulary(self) -> grammar.Vocabulary {
   grammar.Vocabulary { events: @events, year_end: @year_end }
+}
+
+fn Schedule.scope_vocabulary(self) -> scopes.Vocabulary {
+  scopes.Vocabulary { events: @events, fields: @fields, rules: @rules }
 }
 
 // Each hint is a search of the schedule, and a file can have a mistake in every row.
@@ -71,6 +78,14 @@ pub fn parse(source: Str) -> Schedule {
     every statement in statements.split(source) {
       result.has_declaration(statement, key_of(statement)) and result.has_rule(statement)
     }
+  }
+
+  // Each scope goes to its own hold, and none is made up.
+  claim if succeeds {
+    known = result.scope_vocabulary()
+    (every statement in statements.split(source) {
+      has_scope(result.scopes, statement, result.holds, known)
+    }) and are_scopes_of(result.scopes, statements.split(source), result.holds, known)
   }
 
   // It has no name that no statement declares.
@@ -128,16 +143,27 @@ pub fn parse(source: Str) -> Schedule {
   schedule
 }
 
-fn Schedule.read_scopes(self, all: [Statement]) -> Map<Text, List<Scope>> {
-  vocabulary = scopes.Vocabulary { events: @events, fields: @fields, rules: @rules }
+fn Schedule.read_scopes(self, all: [Statement]) -> Scopes {
+  claim if succeeds {
+    (every statement in all { has_scope(result, statement, @holds, @scope_vocabulary()) })
+      and are_scopes_of(result, all, @holds, @scope_vocabulary())
+  }
+
+  vocabulary = @scope_vocabulary()
   var by_hold = Map<Text, List<Scope>>(), found = List<Problem>()
-  for statement in all {
+  for index, statement in all {
+    invariant are_scopes_of(by_hold, all, @holds, vocabulary)
+    invariant if found.is_empty() {
+      every done in all[..index] { has_scope(by_hold, done, @holds, vocabulary) }
+    }
+
     (some(:scope), name) = split_heading(statement) else continue
     (hold, scope) = @read_scope(name, statement, vocabulary) catch problem {
       found.push(problem)
       continue
     }
 
+    prove gives_scope(statement, hold, scope, @holds, vocabulary)
     by_hold.get_or_insert(hold, []).push(scope)
   }
 
@@ -308,6 +334,12 @@ fn Schedule.read_scope(
   statement: Statement,
   vocabulary: scopes.Vocabulary,
 ) -> (Text, Scope) {
+  claim if succeeds {
+    @holds.meaning(name)?.name == result.0
+      and result.1.line == statement.line
+      and scopes.is_scope(statement.body, result.1.conditions, vocabulary)
+  }
+
   line = statement.line
   statement.expect_no_stray_line()
   if statement.body.is_at_end() {

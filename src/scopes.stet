@@ -7,6 +7,8 @@
 //
 // A name can contain "is", "from" or "through", but never "and". So a range is looked for at the
 // end of its condition, and only an "is" that's followed by a quote starts a list.
+part specs/scopes
+
 import bitset { BitSet }
 import time
 import ./calendar { Day }
@@ -14,7 +16,7 @@ import ./fields { Field }
 import ./names { Names }
 import ./problems { Problem }
 import ./schedule { Rule }
-import ./statements { Token, Words, written }
+import ./statements { Quoted, Token, Words, has_word, written }
 
 // A set has the numbers of rules or values. A range includes both of its days.
 pub type Condition = rule(BitSet) | field(Text, BitSet) | event(Text, from: Day?, through: Day?)
@@ -34,13 +36,21 @@ pub fn Condition.column(self) -> Str {
 }
 
 pub fn read_conditions(take words: Words, vocabulary: Vocabulary) -> List<Condition> {
+  // Each word is accounted for, so no condition, name or date is lost, added or misplaced.
+  claim if succeeds { is_scope(words, result, vocabulary) }
+
   words.drop_full_stop()
   if words.tokens[words.at..] is [first, second] and first.says("all") and second.says("records") {
     return []
   }
 
-  var conditions = List<Condition>()
-  loop {
+  spec start = words.at
+  spec tokens = words.tokens
+  var conditions: List<Condition> = [read_condition(edit words, vocabulary)]
+  while words.eat("and") {
+    invariant words.tokens == tokens and start < words.at <= tokens.size
+    invariant joins(tokens, conditions, start, words.at, vocabulary)
+
     line = words.line()
     condition = read_condition(edit words, vocabulary)
     if conditions.any(earlier => earlier.column() == condition.column()) {
@@ -51,7 +61,6 @@ pub fn read_conditions(take words: Words, vocabulary: Vocabulary) -> List<Condit
     }
 
     conditions.push(condition)
-    if not words.eat("and") { break }
   }
 
   words.expect_end()
@@ -59,6 +68,12 @@ pub fn read_conditions(take words: Words, vocabulary: Vocabulary) -> List<Condit
 }
 
 fn read_condition(edit words: Words, vocabulary: Vocabulary) -> Condition {
+  claim words.tokens == old words.tokens
+  claim if succeeds {
+    old words.at < words.at <= words.tokens.size
+      and spells(words.tokens, result, old words.at, words.at, vocabulary)
+  }
+
   _ = words.eat("the")
   ahead = words.tokens[words.at..]
   size = ahead.find_where(token => token.says("and")) else ahead.size
@@ -71,7 +86,7 @@ fn read_condition(edit words: Words, vocabulary: Vocabulary) -> Condition {
   name_size = list_at else fail words.expected(
     `a condition such as rule is "Contracts", or created from 2015-01-01 through 2019-12-31`
   )
-  read_list(edit words, name_size, vocabulary)
+  read_choice(edit words, name_size, vocabulary)
 }
 
 // Where a condition has an "is" that comes after a name and before a quote.
@@ -85,6 +100,10 @@ fn list_start(tokens: [Token]) -> Size? {
 
 // Where a condition has the "from" or "through" that comes after an event's name.
 fn range_start(tokens: [Token], vocabulary: Vocabulary) -> Size? {
+  claim if succeeds and result is some(at) {
+    has_word(tokens, at, "from") or has_word(tokens, at, "through")
+  }
+
   if tokens.size < 3 { return none }
   last = tokens.size - 2
   if tokens[last].says("from") { return last }
@@ -107,6 +126,19 @@ fn range_start(tokens: [Token], vocabulary: Vocabulary) -> Size? {
 }
 
 fn read_range(edit words: Words, name_size: Size, vocabulary: Vocabulary) -> Condition {
+  claim words.tokens == old words.tokens
+  claim if succeeds {
+    old words.at + name_size <= words.at <= words.tokens.size
+      and says_of(
+        written(words.tokens, old words.at, old words.at + name_size),
+        words.tokens,
+        result,
+        old words.at + name_size,
+        words.at,
+        vocabulary,
+      )
+  }
+
   line = words.line()
   event = vocabulary.events.find(words.read_written(name_size), line)
   from: Day? = if words.eat("from") { words.read_date() } else { none }
@@ -121,27 +153,53 @@ fn read_range(edit words: Words, name_size: Size, vocabulary: Vocabulary) -> Con
   :event(event, from, through)
 }
 
-fn read_list(edit words: Words, name_size: Size, vocabulary: Vocabulary) -> Condition {
+fn read_choice(edit words: Words, name_size: Size, vocabulary: Vocabulary) -> Condition {
+  claim words.tokens == old words.tokens
+  claim if succeeds {
+    old words.at + name_size < words.at <= words.tokens.size
+      and says_of(
+        written(words.tokens, old words.at, old words.at + name_size),
+        words.tokens,
+        result,
+        old words.at + name_size,
+        words.at,
+        vocabulary,
+      )
+  }
+
   line = words.line()
   column = words.read_written(name_size)
   words.expect_phrase("is")
   if names.key(column) == "rule" {
-    rules = read_names(edit words).map(name => vocabulary.rules.find(name.text, name.line).number)
-    return :rule(BitSet.of(rules))
+    return :rule(find_rules(words.read_list("or", "a name"), vocabulary))
   }
 
   field = vocabulary.fields.find(column, line)
-  values = read_names(edit words).map(name => field.values.find(name.text, name.line))
-  :field(field.name, BitSet.of(values))
+  :field(field.name, find_values(words.read_list("or", "a name"), field))
 }
 
-data Quoted { text: Text, line: Int }
+fn find_rules(listed: [Quoted], vocabulary: Vocabulary) -> BitSet {
+  claim if succeeds { are_rules(listed, result, vocabulary) }
 
-fn read_names(edit words: Words) -> List<Quoted> {
-  var listed = List<Quoted>()
-  loop {
-    line = words.line()
-    listed.push(Quoted { text: words.read_quoted("a name"), line })
-    if not words.eat("or") { return listed }
+  var rules = BitSet.new()
+  for index, name in listed {
+    invariant are_rules(listed[..index], rules, vocabulary)
+
+    rules.add(vocabulary.rules.find(name.text, name.line).number)
   }
+
+  rules
+}
+
+fn find_values(listed: [Quoted], field: Field) -> BitSet {
+  claim if succeeds { are_values(listed, result, field) }
+
+  var values = BitSet.new()
+  for index, name in listed {
+    invariant are_values(listed[..index], values, field)
+
+    values.add(field.values.find(name.text, name.line))
+  }
+
+  values
 }

@@ -171,12 +171,51 @@ pub fn Words.read_date(edit self) -> calendar.Day {
 }
 
 // What's between the quotes, where a quote that's part of the name is written twice.
-pub fn unquoted(text: Str) -> Text? {
+fn unquoted(text: Str) -> Text? {
   inside = try (try text.strip_prefix("\"")).strip_suffix("\"")
   inside.trim().replace("\"\"", "\"")
 }
 
-pub fn Words.read_quoted(edit self, what: Str) -> Text {
+// A name that was in quotes, and the line that it starts on.
+pub data Quoted { text: Text, line: Int }
+
+spec fn quotes(tokens: [Token], name: Text, from: Int, to: Int) -> Bool {
+  0 <= from < to <= tokens.size and unquoted(written(tokens, from, to)) == name
+}
+
+// Whether the tokens in from..to are the names in quotes, with the separator between each two.
+pub spec fn lists(tokens: [Token], listed: [Quoted], separator: Str, from: Int, to: Int) -> Bool {
+  last = listed.last() else return false
+  if listed.size == 1 { return quotes(tokens, last.text, from, to) }
+  any middle in from..to {
+    lists(tokens, listed[..listed.size - 1], separator, from, middle)
+      and has_word(tokens, middle, separator)
+      and quotes(tokens, last.text, middle + 1, to)
+  }
+}
+
+// Reads one or more names in quotes. `what` is what to call one in an error.
+pub fn Words.read_list(edit self, separator: Str, what: Str) -> List<Quoted> {
+  claim @tokens == old @tokens
+  claim if succeeds {
+    old @at < @at <= @tokens.size and lists(@tokens, result, separator, old @at, @at)
+  }
+
+  var listed: List<Quoted> = [@read_quoted(what)]
+  while @eat(separator) {
+    invariant @tokens == old @tokens and old @at < @at <= @tokens.size
+    invariant lists(@tokens, listed, separator, old @at, @at)
+
+    listed.push(@read_quoted(what))
+  }
+
+  listed
+}
+
+fn Words.read_quoted(edit self, what: Str) -> Quoted {
+  claim @tokens == old @tokens
+  claim if succeeds { quotes(@tokens, result.text, old @at, @at) }
+
   start = @at
   if @tokens.get(start) is not some(first) or not first.text.starts_with("\"") {
     fail @expected("{what} in quotes")
@@ -189,8 +228,10 @@ pub fn Words.read_quoted(edit self, what: Str) -> Text {
     if is_open { continue }
 
     text = written(@tokens, start, @at)
-    return unquoted(text)
+    name = unquoted(text)
       else fail Problem { line, message: "expected {what} in quotes, but found {text}" }
+
+    return Quoted { text: name, line }
   }
 
   fail Problem { line, message: `a quote isn't closed. Even in quotes, "#" starts a comment` }

@@ -8,7 +8,9 @@ spec fn Schedule.has_declaration(self, statement: Statement, key: Text) -> Bool 
   match keyword {
     :fiscal => @year_end is some(year_end) and gives_year_end(statement, year_end)
     :event => @events.at_key(key) == name
-    :field => @fields.at_key(key) is some(field) and field.name == name
+    :field => @fields.at_key(key) is some(field)
+      and field.name == name
+      and field.is_declared_by(statement.body)
     :hold => @holds.at_key(key) is some(hold)
       and hold.name == name
       and gives_lifting(statement, hold.lifted)
@@ -57,3 +59,46 @@ spec fn gives_lifting(statement: Statement, lifted: calendar.Day?) -> Bool {
 }
 
 fn key_of(statement: Statement) -> Text { names.key(split_heading(statement).1) }
+
+// Whether the scope is the one that the statement gives to the hold of this name.
+spec fn gives_scope(
+  statement: Statement,
+  hold_name: Text,
+  scope: Scope,
+  holds: Names<Hold>,
+  vocabulary: scopes.Vocabulary,
+) -> Bool {
+  opaque
+
+  (some(:scope), name) = split_heading(statement) else return false
+  holds.meaning(name)?.name == hold_name
+    and scope.line == statement.line
+    and scopes.is_scope(statement.body, scope.conditions, vocabulary)
+}
+
+// Whether the statement, if it's a scope, is among those of its hold.
+spec fn has_scope(
+  by_hold: Scopes,
+  statement: Statement,
+  holds: Names<Hold>,
+  vocabulary: scopes.Vocabulary,
+) -> Bool {
+  split_heading(statement).0 != :scope or any name: Text {
+    by_hold.get(name) is some(of_hold)
+      and any scope in of_hold { gives_scope(statement, name, scope, holds, vocabulary) }
+  }
+}
+
+// Whether each scope comes from one of the statements.
+spec fn are_scopes_of(
+  by_hold: Scopes,
+  all: [Statement],
+  holds: Names<Hold>,
+  vocabulary: scopes.Vocabulary,
+) -> Bool {
+  every name, of_hold in by_hold {
+    every scope in of_hold {
+      any statement in all { gives_scope(statement, name, scope, holds, vocabulary) }
+    }
+  }
+}
