@@ -74,13 +74,7 @@ pub fn holds_on(record: Record, all: [Notice], today: Day) -> List<Hold> {
   }
 
   var holds = record.holds
-  for index, notice in all {
-    invariant every hold: Hold {
-      holds.has(hold)
-        == (record.holds.has(hold)
-          or any done in all[..index] { done.hold == hold and done.reaches(record, today) })
-    }
-
+  for notice in all {
     if notice.reaches(record, today) and not record.holds.has(notice.hold) {
       holds.push(notice.hold)
     }

@@ -152,7 +152,6 @@ fn Schedule.read_scopes(self, all: [Statement]) -> Scopes {
   vocabulary = @scope_vocabulary()
   var by_hold = Map<Text, List<Scope>>(), found = List<Problem>()
   for index, statement in all {
-    invariant are_scopes_of(by_hold, all, @holds, vocabulary)
     invariant if found.is_empty() {
       every done in all[..index] { has_scope(by_hold, done, @holds, vocabulary) }
     }

@@ -48,7 +48,6 @@ pub fn read_conditions(take words: Words, vocabulary: Vocabulary) -> List<Condit
   spec tokens = words.tokens
   var conditions: List<Condition> = [read_condition(edit words, vocabulary)]
   while words.eat("and") {
-    invariant words.tokens == tokens and start < words.at <= tokens.size
     invariant joins(tokens, conditions, start, words.at, vocabulary)
 
     line = words.line()
@@ -182,9 +181,7 @@ fn find_rules(listed: [Quoted], vocabulary: Vocabulary) -> BitSet {
   claim if succeeds { are_rules(listed, result, vocabulary) }
 
   var rules = BitSet.new()
-  for index, name in listed {
-    invariant are_rules(listed[..index], rules, vocabulary)
-
+  for name in listed {
     rules.add(vocabulary.rules.find(name.text, name.line).number)
   }
 
@@ -195,11 +192,7 @@ fn find_values(listed: [Quoted], field: Field) -> BitSet {
   claim if succeeds { are_values(listed, result, field) }
 
   var values = BitSet.new()
-  for index, name in listed {
-    invariant are_values(listed[..index], values, field)
-
-    values.add(field.values.find(name.text, name.line))
-  }
+  for name in listed { values.add(field.values.find(name.text, name.line)) }
 
   values
 }

@@ -204,6 +204,8 @@ pub fn Words.read_list(edit self, separator: Str, what: Str) -> List<Quoted> {
   var listed: List<Quoted> = [@read_quoted(what)]
   while @eat(separator) {
     invariant @tokens == old @tokens and old @at < @at <= @tokens.size
+
+    // The names so far account for all the words so far.
     invariant lists(@tokens, listed, separator, old @at, @at)
 
     listed.push(@read_quoted(what))
