@@ -29,6 +29,7 @@ None.
 - A hold covers a record whose row names it, and one that's in, or may be in, any of its scopes. It acts the same either way, even once it's lifted.
 - A record is outside a scope only if something known about it fails a condition. A blank field, or a date that's blank or after today, rules nothing out, even if the range ended long ago.
 - A record's holds are listed once each: those that its row names, and then the rest in the order of their `hold` statements.
+- On standard error, a hold that covers no record gets the same warning whether or not it has a scope.
 - A field's cell is blank if it has only semicolons. It may list a value twice.
 - A name in quotes may run over indented lines. To quote a rule whose name has a `"`, write that twice.
 - A scope may have `the` before a condition, and a closing full stop, as a rule may.

@@ -28,8 +28,9 @@ The *disposal date* is the first day on which a record may be destroyed. A verdi
 that day has come, KEEP if it's known and still ahead, WAITING if it depends on an event that
 hasn't happened, or ON HOLD.
 
-A hold only covers the records that name it. If one is in force and none does, its records may not
-have been marked, so the report says so just above its closing `As of` line:
+A hold covers the records that name it, and those in its [scopes](#scopes). If one is in force and
+covers none, its records may have been missed, so the report says so just above its closing `As of`
+line:
 
     Warning: the hold "Smith v. Acme" is in force, but covers no record in this file.
 
@@ -82,16 +83,47 @@ At a month's end, the later reading wins. A day that the month lacks becomes the
 month, so a year after 2024-02-29 is 2025-03-01. A period from a month's last day runs to a month's
 last day, so six months after June 30 is December 31.
 
+## Scopes
+A scope says once, in the schedule, which records a hold covers:
+
+    field department: "Sales", "Legal", "Research and Development"
+
+    hold Smith v. Acme
+    scope Smith v. Acme:
+      rule is "Contracts" or "Invoices"
+      and department is "Sales"
+      and created from 2015-01-01 through 2019-12-31
+
+`field` declares a column of the records file, and every value that it may have. A value can't
+contain `"`, `;` or `#`. A scope is `all records`, or conditions joined by `and`, with at most one
+for each column:
+
+| Condition | It's met if |
+|-|-|
+| `rule is "A" or "B"` | The record has one of those rules. |
+| `department is "A" or "B"` | The record's cell lists any of those values. |
+| `created from DATE through DATE` | The event was on or between those days. Either half may be left out. |
+
+A record is outside a scope only if something known about it fails a condition. A blank field, or a
+date that's blank or after today, rules nothing out. A hold may have several scopes, and covers each
+record that's in, or may be in, any of them, just as if its row named the hold. So filling in a blank
+can free a record. Below the hold, the reasoning gives the first scope that the record is in, or
+else the first that it may be in:
+
+      Hold "Smith v. Acme" hasn't been lifted.
+        May be in the scope on line 4. Not known: "department", "created".
+
 ## The records
 
     record,rule,created,contract ends,audit,holds,# location
     C-102,Contracts,,2016-02-29,,,Box 12
     I-202,Invoices,2018-11-05,,,Tax inquiry,Box 3
 
-The file is UTF-8 CSV. `record` is a unique name, `rule` names a rule, and `holds` lists the holds
-that cover the record, separated by semicolons. A column whose title starts with `#` is ignored.
-Each other column is an event, with dates as YYYY-MM-DD. An event hasn't happened if its date is
-blank or after today.
+The file is UTF-8 CSV. `record` is a unique name, `rule` names a rule, and `holds` lists any holds
+on the record, separated by semicolons. It needn't list those whose scopes cover it. A field's cell
+lists any number of its values in the same way, and a field with no column is blank. A column whose
+title starts with `#` is ignored. Each other column is an event, with dates as YYYY-MM-DD. An event
+hasn't happened if its date is blank or after today.
 
 A date before 1901-01-01 is a mistake, here or in the schedule. Leave an unknown date blank, and
 enter 1901-01-01 for an event that really is older.
@@ -113,36 +145,52 @@ one. If it was cut just before its last row's holds, that record is read as havi
   change its date.
 - Periods and cutoffs give the dates described above, and a later start never gives an earlier end.
 
+**Proved of scopes,** for any schedule and record:
+- A record's holds are exactly those that its row names, and those with a scope of which nothing
+  known about it fails a condition.
+- A record is on hold if a hold that's in force could cover it, whatever its blanks and its future
+  dates turn out to be.
+- Adding a scope never brings a record's disposal forward, and never changes the verdict of a record
+  that's outside it.
+
 **Proved of any schedule that's accepted,** once it has been split into statements and words:
-- Each statement takes effect, none overrides another, and no event, hold or rule is made up.
+- Each statement takes effect, none overrides another, and no event, field, hold, rule or scope is
+  made up.
 - Every word of a rule is accounted for by the table above, so no branch, period or cutoff is lost,
   added or misplaced. A rule names only declared events.
+- A field has just the values that it lists. Each scope goes to the hold that it names, and every
+  word of it is accounted for, so no condition, name or date is lost or added. It names only declared
+  rules, fields, values and events. Its ranges are in order, and have no date before 1901.
 - A hold is lifted only if its statement has a colon, `lifted` and a date, and then on that date,
   which is never before 1901.
 
 **Proved of any records file that's accepted,** once the CSV library has split it into cells:
 - Blank rows are skipped. Each other row below the header becomes one record, in order, and no two
   records have the same name.
-- A record has just its row's rule, holds and dates. Each date goes to the event in its column's
-  title, and every rule, hold and event that's named was declared.
+- A record has just its row's rule, holds, dates and values. Each date or value goes to the event or
+  field in its column's title, and every rule, hold, event, field and value that's named was declared.
 - No event is dated before 1901.
 
 **Proved of the command:**
 - No report is printed unless both files were accepted.
-- Each record gets one verdict, from its own rule, dates and holds, as of `--today` if that's given.
-  The closing counts are those of the verdicts.
+- Each record gets one verdict, from its own rule and dates and the holds that cover it, as of
+  `--today` if that's given. The closing counts are those of the verdicts.
 - The report's warnings are for exactly the holds that are in force and cover none of its records.
 
 **Only tested:**
 - That valid files are accepted. The proofs of the readers would hold if they refused everything.
 - Splitting a schedule into statements and words, with its comments and indented lines, and reading
   the number and unit of a period and the day that ends the fiscal year.
+- Where a name ends in a scope, and putting a quoted name back together from its words. That a scope
+  tells one rule from another, which it does by their numbers.
+- Refusing a second condition on one column, a value with a `"` or a `;`, and a field with an event's
+  name.
 - That commenting out a statement's first line is refused, or changes no other statement.
 - Which spellings count as the same name. The proofs use the program's own rule for that. Names
   that only look alike, as with a hyphen and a dash, are different.
 - The line that an error points to, and its wording. That an undeclared name is refused is proved.
-- Putting verdicts, warnings and counts into words and printing them, the order of the warnings,
-  the reasoning below each verdict, and finding the computer's date.
+- Putting verdicts, warnings and counts into words and printing them, the order of the warnings
+  and of a record's holds, the reasoning below each verdict, and finding the computer's date.
 
 The tests generate schedules and records, write them out with statements and columns in any order
 and in varied wording, and compare all of the command's output with that of a separate, plain
@@ -150,4 +198,5 @@ model. They also misspell a name anywhere in those files, and expect an error on
 
 The proofs are about runs that finish, and rely on the libraries that read CSV, dates and Unicode.
 The limit on nesting is checked at run time, and test/large.sh runs the deepest rules.
-test/mistakes.sh checks that large files full of unknown names are refused quickly.
+test/mistakes.sh checks that large files full of unknown names are refused quickly, and
+test/scopes.sh runs half a million records under a hundred scopes.
