@@ -106,9 +106,9 @@ for each column:
 
 A record is outside a scope only if something known about it fails a condition. A blank field, or a
 date that's blank or after today, rules nothing out. A hold may have several scopes, and covers each
-record that's in, or may be in, any of them, just as if its row named the hold. So filling in a blank
-can free a record. Below the hold, the reasoning gives the first scope that the record is in, or
-else the first that it may be in:
+record that's in, or may be in, any of them, just as if its row named the hold. So filling in a
+blank can free a record. Below the hold, the reasoning gives the first scope that the record is in,
+or else the first that it may be in:
 
       Hold "Smith v. Acme" hasn't been lifted.
         May be in the scope on line 4. Not known: "department", "created".
@@ -159,8 +159,8 @@ one. If it was cut just before its last row's holds, that record is read as havi
 - Every word of a rule is accounted for by the table above, so no branch, period or cutoff is lost,
   added or misplaced. A rule names only declared events.
 - A field has just the values that it lists. Each scope goes to the hold that it names, and every
-  word of it is accounted for, so no condition, name or date is lost or added. It names only declared
-  rules, fields, values and events. Its ranges are in order, and have no date before 1901.
+  word of it is accounted for, so no condition, name or date is lost or added. It names only
+  declared rules, fields, values and events. Its ranges are in order, and have no date before 1901.
 - A hold is lifted only if its statement has a colon, `lifted` and a date, and then on that date,
   which is never before 1901.
 
@@ -168,7 +168,8 @@ one. If it was cut just before its last row's holds, that record is read as havi
 - Blank rows are skipped. Each other row below the header becomes one record, in order, and no two
   records have the same name.
 - A record has just its row's rule, holds, dates and values. Each date or value goes to the event or
-  field in its column's title, and every rule, hold, event, field and value that's named was declared.
+  field in its column's title, and every rule, hold, event, field and value that's named was
+  declared.
 - No event is dated before 1901.
 
 **Proved of the command:**
@@ -183,8 +184,8 @@ one. If it was cut just before its last row's holds, that record is read as havi
   the number and unit of a period and the day that ends the fiscal year.
 - Where a name ends in a scope, and putting a quoted name back together from its words. That a scope
   tells one rule from another, which it does by their numbers.
-- Refusing a second condition on one column, a value with a `"` or a `;`, and a field with an event's
-  name.
+- Refusing a second condition on one column, a value with a `"` or a `;`, and a field with an
+  event's name.
 - That commenting out a statement's first line is refused, or changes no other statement.
 - Which spellings count as the same name. The proofs use the program's own rule for that. Names
   that only look alike, as with a hyphen and a dash, are different.
