@@ -1,10 +1,10 @@
 # Notes
 
 ## Open questions about the spec
-None.
+- Should a year or a month count as its last day in a scope too? The ticket that added them says that they count as that day, and doesn't mention scopes. But then a box labelled `2015` would be cleared under a hold on `created through 2015-06-30`, though it may be from March, against rule 12. So a scope looks at the whole year or month, and that box is held.
 
 ## Rules that must always hold
-1. No record is cleared too soon, whenever the events that haven't happened turn out to happen.
+1. No record is cleared too soon, whenever the events that haven't happened turn out to happen, and whichever day a year or a month stands for.
 2. A record under hold is never cleared, whatever its dates say.
 3. A later-of clause waits for all its branches. An earlier-of clause is settled only when no pending branch could come sooner.
 4. Month ends, leap days and cutoffs never shorten the time that a record is kept.
@@ -15,19 +15,23 @@ None.
 9. No verdict ever rests on an event, a lifting or a scope's range dated before 1901.
 10. Putting `#` at the left margin of a statement's first line never silently changes what another statement means.
 11. The report itself names every hold that's in force and covers none of its records, and warns of no other.
-12. No record is cleared while a hold that's in force could cover it, whatever its blanks turn out to be.
+12. No record is cleared while a hold that's in force could cover it, whatever its blanks turn out to be, and whichever day a year or a month stands for.
 13. Adding a scope never brings a record's disposal forward, and never changes the verdict of a record that's outside it.
 14. A misspelled name or value, in a scope or a cell, is an error and never a smaller hold.
+15. An event's cell that isn't blank, or a real day, month or year, is an error and never a guess.
 
 ## Other rules
 - A hold doesn't stop the retention clock. It only suspends destruction, so a record whose time ran out during a hold is cleared on the day after the hold is lifted.
 - An event with a future date hasn't happened, so the record waits as if the date were blank.
+- An event's cell may be a year or a month, which counts as its last day for periods and cutoffs. Until that day the event hasn't happened, even once the year or month has begun.
+- The reasoning says what a cell gave, if that was a year or a month.
 - An event with a blank date can happen today at the soonest.
 - A hold has no start date. It's in force from when it's in the schedule, whatever `--today` says.
 - A hold has a colon after its name if it's lifted, and otherwise has none. Anything else is an error.
 - If the schedule has any hold, the records file needs a `holds` column, even if each hold has a scope.
 - A hold covers a record whose row names it, and one that's in, or may be in, any of its scopes. It acts the same either way, even once it's lifted.
 - A record is outside a scope only if something known about it fails a condition. A blank field, or a date that's blank or after today, rules nothing out, even if the range ended long ago.
+- A year or a month that has ended meets a scope's range if all its days are in it, and fails it if none is. Otherwise the event is "Not known", even if the last day is in the range.
 - A record's holds are listed once each: those that its row names, and then the rest in the order of their `hold` statements.
 - On standard error, a hold that covers no record gets the same warning whether or not it has a scope.
 - A field's cell is blank if it has only semicolons. It may list a value twice.
