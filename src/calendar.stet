@@ -13,6 +13,11 @@ pub data Period { count: u32, unit: Unit }
 // The last day of each fiscal year. February 29 means the last day of February.
 pub data YearEnd { month: time.Month, day: time.Day }
 
+// The days that an event's cell may stand for: one day, or all of a month or a year.
+pub data Span { first: Day, last: Day, unit: Unit }
+
+pub fn Span.of_day(day: Day) -> Span { Span { first: day, last: day, unit: :day } }
+
 const earliest_year = 1901
 pub const earliest_date: Text = "{earliest_year}-01-01"
 

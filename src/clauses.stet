@@ -1,5 +1,5 @@
 // What a rule means: the last day on which a record has to be kept.
-import ./calendar { Day, Period, YearEnd }
+import ./calendar { Day, Period, Span, YearEnd }
 
 pub type Clause =
   | event(Text)
@@ -10,29 +10,29 @@ pub type Clause =
 
 pub type Branches = List<Clause> where it.size > 0
 
-// The date of each event that has one.
-pub type Dates = Map<Text, Day>
+// The date of each event that has one. In a rule, a year or a month counts as its last day.
+pub type Dates = Map<Text, Span>
 
 // If it isn't settled, `day` is the soonest that the clause could come to.
 pub data Finding { day: Day, is_settled: Bool }
 
 // A date in the future is only a plan, which may be put off or brought forward.
-pub fn happened_on(event: Str, dates: Dates, today: Day) -> Day? {
-  day = try dates.get(event)
-  if day <= today { day } else { none }
+pub fn happened_on(event: Str, dates: Dates, today: Day) -> Span? {
+  span = try dates.get(event)
+  if span.last <= today { span } else { none }
 }
 
 // For claims: a way that things could turn out, with a day for every event. An event that never
 // happens is on `calendar.beyond`.
 pub data History { listed: Dates, all_others: Day }
 
-pub spec fn History.day_of(self, event: Text) -> Day { @listed.get(event) else @all_others }
+pub spec fn History.day_of(self, event: Text) -> Day { @listed.get(event)?.last else @all_others }
 
 // What has happened stays as it is, and anything else may happen on any day from today, or never.
 pub spec fn could_follow(history: History, dates: Dates, today: Day) -> Bool {
   every event: Text {
-    if dates.get(event) is some(day) and day <= today {
-      history.day_of(event) == day
+    if dates.get(event) is some(span) and span.last <= today {
+      history.day_of(event) == span.last
     } else {
       history.day_of(event) >= today
     }
@@ -43,7 +43,7 @@ pub spec fn could_follow(history: History, dates: Dates, today: Day) -> Bool {
 pub spec fn soonest_history(dates: Dates, today: Day) -> History {
   claim could_follow(result, dates, today)
   claim every event: Text {
-    result.day_of(event) == min(dates.get(event) else today, today)
+    result.day_of(event) == min(dates.get(event)?.last else today, today)
   }
 
   History { listed: past_dates(dates, today), all_others: today }
@@ -51,7 +51,7 @@ pub spec fn soonest_history(dates: Dates, today: Day) -> History {
 
 fn past_dates(dates: Dates, today: Day) -> Dates {
   var past = dates
-  past.retain((_, day) => day <= today)
+  past.retain((_, span) => span.last <= today)
   past
 }
 
@@ -111,7 +111,7 @@ proof fn delay_never_hastens(clause: Clause, early: History, late: History) {
 pub spec fn should_be_settled(clause: Clause, dates: Dates, today: Day) -> Bool {
   soonest = soonest_history(dates, today)
   match clause {
-    :event(name) => dates.get(name) is some(day) and day <= today
+    :event(name) => dates.get(name) is some(span) and span.last <= today
     :after(_, start) | :cutoff(_, start) => should_be_settled(start, dates, today)
     :later_of(branches) => every branch in branches { should_be_settled(branch, dates, today) }
     :earlier_of(branches) => any known in branches {
@@ -148,8 +148,8 @@ pub fn Clause.assess(self, dates: Dates, today: Day) -> Finding {
 
   match self {
     :event(name) => {
-      day = happened_on(name, dates, today) else return Finding { day: today, is_settled: false }
-      Finding { day, is_settled: true }
+      span = happened_on(name, dates, today) else return Finding { day: today, is_settled: false }
+      Finding { day: span.last, is_settled: true }
     }
     :after(period, start) => {
       found = start.assess(dates, today)
@@ -202,7 +202,7 @@ pub fn Finding.could_come_first(self, first_settled: Day?) -> Bool {
 // all of it but the branches of an earlier-of clause that can't come before a settled one.
 pub spec fn waits_for(clause: Clause, event: Text, dates: Dates, today: Day) -> Bool {
   match clause {
-    :event(name) => name == event and not (dates.get(name) is some(day) and day <= today)
+    :event(name) => name == event and not (dates.get(name) is some(span) and span.last <= today)
     :after(_, start) | :cutoff(_, start) => waits_for(start, event, dates, today)
     :later_of(branches) => any branch in branches { waits_for(branch, event, dates, today) }
     :earlier_of(branches) => any branch in branches {
@@ -317,7 +317,7 @@ proof fn settled_day_stays(clause: Clause, dates: Dates, today: Day, history: Hi
 // Lists the events that keep the clause from being settled. One may be listed more than once.
 pub fn Clause.awaited_events(self, dates: Dates, today: Day) -> List<Text> {
   claim result.is_empty() == should_be_settled(self, dates, today)
-  claim every event in result { dates.get(event) is not some(day) or day > today }
+  claim every event in result { dates.get(event) is not some(span) or span.last > today }
   claim every event in result { mentions(self, event) }
   claim every event: Text { result.has(event) == waits_for(self, event, dates, today) }
 

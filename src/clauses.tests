@@ -5,7 +5,7 @@ fn years_after(count: u32, event: Str) -> Clause {
 }
 
 fn dates_of(dates: [(Str, Str)]) -> Dates {
-  Map.of(dates, ((event, date)) => (Text(event), day(date)))
+  Map.of(dates, ((event, date)) => (Text(event), Span.of_day(day(date))))
 }
 
 fn assess(clause: Clause, dates: [(Str, Str)]) -> Finding {

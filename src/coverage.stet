@@ -25,8 +25,8 @@ pub fn check(condition: Condition, record: Record, today: Day) -> Answer {
       if values.is_empty() { :not_known } else { met_if(values.any(value => wanted.has(value))) }
     }
     :event(event, from, through) => {
-      day = clauses.happened_on(event, record.dates, today) else return :not_known
-      met_if((from else day) <= day <= (through else day))
+      span = clauses.happened_on(event, record.dates, today) else return :not_known
+      met_if((from else span.last) <= span.last <= (through else span.last))
     }
   }
 }

@@ -1,8 +1,8 @@
 import ./dates { day }
 
 fn verdict(closed: Str?, holds: [Hold], today: Str = "2027-01-06") -> Verdict {
-  var dates = Map<Text, Day>()
-  if closed is some(date) { dates["closed"] = day(date) }
+  var dates = Dates()
+  if closed is some(date) { dates["closed"] = calendar.Span.of_day(day(date)) }
   clause = Clause.after(calendar.Period { count: 1, unit: :year }, :event("closed"))
   decide(clause, dates, holds, day(today))
 }

@@ -81,7 +81,7 @@ fn Explainer.describe(self, clause: Clause, found: Finding) -> Text {
   match clause {
     :event(name) if found.is_settled => name
     :event(name) => match @dates.get(name) {
-      some(day) => "{name} (hasn't happened, expected {day_text(day)})"
+      some(span) => "{name} (hasn't happened, expected {day_text(span.last)})"
       none => "{name} (hasn't happened)"
     }
     :after(period, start) if was_moved(period, @assess(start).day, found.day) =>

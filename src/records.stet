@@ -3,7 +3,7 @@ part specs/records
 
 import csv
 import time
-import ./calendar
+import ./calendar { Span }
 import ./clauses { Dates }
 import ./disposal { Hold }
 import ./fields { Values }
@@ -187,7 +187,7 @@ fn read_record(row: [Text], line: Int, columns: [Column], policy: Schedule) -> R
     }
   }
 
-  var id = "", rule: Frozen<Rule>? = none, dates = Map<Text, calendar.Day>(), holds = List<Hold>()
+  var id = "", rule: Frozen<Rule>? = none, dates = Map<Text, Span>(), holds = List<Hold>()
   var values = Map<Text, List<Size>>()
   for index, column in columns {
     invariant every event, _ in dates {
@@ -258,7 +258,7 @@ fn read_holds(cell: Str, line: Int, policy: Schedule) -> List<Hold> {
   holds
 }
 
-fn read_date(cell: Str, line: Int, event: Str) -> calendar.Day {
+fn read_date(cell: Str, line: Int, event: Str) -> Span {
   date = time.Date.parse(cell) else fail Problem {
     line,
     message: "expected a date such as 2026-09-30 or a blank for \"{event}\", but found \"{cell}\"",
@@ -271,5 +271,5 @@ fn read_date(cell: Str, line: Int, event: Str) -> calendar.Day {
     }
   }
 
-  date.day_number()
+  Span.of_day(date.day_number())
 }

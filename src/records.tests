@@ -17,7 +17,7 @@ test "a spreadsheet's export is read" {
     + "2020-02-29 ,A-1,files,\"12, top\",\"tax; acme, inc.;\",,\r\n,,,,,,\r\n\r\n,A-2,Files,,,,\r\n"
   [first, second] = parse(source, schedule.parse(rules_with_holds)) else panic("there are two")
   expect (first.id, first.rule.name, second.id) == ("A-1", "Files", "A-2")
-  expect first.dates == Map.of_pairs([("closed", day("2020-02-29"))])
+  expect first.dates == Map.of_pairs([("closed", Span.of_day(day("2020-02-29")))])
   expect first.holds.map(hold => hold.name) == ["Tax", "Acme, Inc."]
   expect second.dates.is_empty() and second.holds.is_empty()
 }

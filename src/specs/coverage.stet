@@ -8,9 +8,10 @@ spec fn rules_out(condition: Condition, record: Record, today: Day) -> Bool {
     :field(field, wanted) => record.values.get(field) is some(values)
       and values.size > 0
       and every value in values { not wanted.has(value) }
-    :event(event, from, through) => record.dates.get(event) is some(day)
-      and day <= today
-      and ((from is some(first) and day < first) or (through is some(last) and day > last))
+    :event(event, from, through) => record.dates.get(event) is some(span)
+      and span.last <= today
+      and ((from is some(first) and span.last < first)
+        or (through is some(last) and span.last > last))
   }
 }
 
@@ -64,7 +65,7 @@ spec fn could_be(truth: Record, record: Record, today: Day) -> Bool {
     and (every field, values in record.values {
       values.is_empty() or truth.values.get(field) == values
     })
-    and every event, day in record.dates { day > today or truth.dates.get(event) == day }
+    and every event, span in record.dates { span.last > today or truth.dates.get(event) == span }
 }
 
 // Whether a record that has no unknowns meets the condition.
@@ -73,9 +74,9 @@ spec fn meets(truth: Record, condition: Condition) -> Bool {
     :rule(rules) => rules.has(truth.rule.number)
     :field(field, wanted) => truth.values.get(field) is some(values)
       and any value in values { wanted.has(value) }
-    :event(event, from, through) => truth.dates.get(event) is some(day)
-      and (from is not some(first) or first <= day)
-      and (through is not some(last) or day <= last)
+    :event(event, from, through) => truth.dates.get(event) is some(real)
+      and (from is not some(first) or first <= real.last)
+      and (through is not some(last) or real.last <= last)
   }
 }
 
