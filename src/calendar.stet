@@ -18,6 +18,41 @@ pub data Span { first: Day, last: Day, unit: Unit }
 
 pub fn Span.of_day(day: Day) -> Span { Span { first: day, last: day, unit: :day } }
 
+fn Span.between(first: Date, last: Date, unit: Unit) -> Span {
+  Span { first: first.day_number(), last: last.day_number(), unit }
+}
+
+spec fn Span.runs(self, year: Int, first_month: Int, last_month: Int) -> Bool {
+  Date.of(year, first_month, 1) is some(first)
+    and Date.of(year, last_month, time.month_length(year, last_month)) is some(last)
+    and @first == first.day_number()
+    and @last == last.day_number()
+}
+
+// Whether the text is a real day, month or year, and the span has just its days.
+pub spec fn Span.is_written_as(self, text: Str) -> Bool {
+  match @unit {
+    :day => Date.parse(text) is some(date) and @first == date.day_number() and @last == @first
+    :month =>
+      time.YearMonth.parse(text) is some(given) and @runs(given.year, given.month, given.month)
+    :year => text.size == 4 and text.parse_digits(10) is some(year) and @runs(year, 1, 12)
+  }
+}
+
+// Reads YYYY-MM-DD, YYYY-MM or YYYY. Returns none if the text is anything else.
+pub fn Span.parse(text: Str) -> Span? {
+  claim if result is some(span) { span.is_written_as(text) }
+
+  if Date.parse(text) is some(date) { return Span.of_day(date.day_number()) }
+  if time.YearMonth.parse(text) is some(month) {
+    return Span.between(month.first_day(), month.last_day(), :month)
+  }
+
+  if text.size != 4 { return none }
+  year = try text.parse_digits(10)
+  Span.between(try Date.of(year, 1, 1), try Date.of(year, 12, 31), :year)
+}
+
 const earliest_year = 1901
 pub const earliest_date: Text = "{earliest_year}-01-01"
 

@@ -53,3 +53,16 @@ test "a fiscal year may end in February" {
   expect YearEnd.of(2, 29) is not none
   expect YearEnd.of(2, each(0, 30)) is none
 }
+
+fn span(first: Str, last: Str, unit: Unit) -> Span {
+  Span { first: day(first), last: day(last), unit }
+}
+
+test "a day, a month or a year stands for all its days" {
+  expect Span.parse("2015-03-09") == span("2015-03-09", "2015-03-09", :day)
+  expect Span.parse("2015-12") == span("2015-12-01", "2015-12-31", :month)
+  expect Span.parse("2024-02") == span("2024-02-01", "2024-02-29", :month)
+  expect Span.parse("2100-02") == span("2100-02-01", "2100-02-28", :month)
+  expect Span.parse("2015") == span("2015-01-01", "2015-12-31", :year)
+  expect Span.parse("9999") == span("9999-01-01", "9999-12-31", :year)
+}

@@ -615,3 +615,95 @@ test "the reasoning gives the scope that a record is in, or may be in" with scen
     """
   expect_run(source, listed, "--today 2027-01-06", CommandResult { stdout })
 }
+
+const boxes = "event created\nrule Files: keep until 7 years after created\n"
+
+test "a year or a month counts as its last day" with scenarios {
+  source = "fiscal year ends June 30\n{boxes}"
+    + "rule Invoices: keep until 6 years after the cutoff of created\n"
+  listed = """
+    record,rule,created
+    A-1,Files,2019
+    A-2,Files,2020
+    A-3,Files,2020-01
+    A-4,Files,2020-01-05
+    A-5,Invoices,2020
+    A-6,Invoices,2020-06
+    A-7,Files,1901
+    """
+  stdout = """
+    A-1: DESTROY. Disposal date: 2027-01-01.
+    A-2: KEEP. Disposal date: 2028-01-01.
+    A-3: KEEP. Disposal date: 2027-02-01.
+    A-4: DESTROY. Disposal date: 2027-01-06.
+    A-5: KEEP. Disposal date: 2027-07-01.
+    A-6: DESTROY. Disposal date: 2026-07-01.
+    A-7: DESTROY. Disposal date: 1909-01-01.
+    As of 2027-01-06: 4 to destroy, 3 to keep, 0 waiting, 0 on hold.
+
+    """
+  expect_run(source, listed, brief_today, CommandResult { stdout })
+}
+
+test "a cell that isn't a real day, month or year is a mistake" with scenarios {
+  cell = each(
+    "15",
+    "215",
+    "20155",
+    "201503",
+    "2015-",
+    "2015-3",
+    "2015-00",
+    "2015-13",
+    "2015-003",
+    "2015-03-",
+    "2015-03-00",
+    "2015/03",
+    "2015.03",
+    "03-2015",
+    "March 2015",
+    "+2015",
+    "+015",
+    "-2015",
+    "2015-+3",
+    "+015-03",
+    "2 15",
+    "201x",
+    "2e03",
+    "2015?",
+    "2015-2016",
+    "\u{662}\u{660}",
+  )
+  listed = "record,rule,created\nE-1,Files,2015-12-31\nE-2,Files,{cell}\n"
+  expect_run(boxes, listed, brief_today, CommandResult {
+    exit_code: 1,
+    stderr: "records:3: expected a date such as 2026-09-30 or a blank for \"created\", but found \"{cell}\"\n",
+  })
+}
+
+test "a year or a month before 1901 is a mistake" with scenarios {
+  cell = each("1900-12", "1900", "0015", "0000", "0000-01")
+  listed = "record,rule,created\nE-1,Files,1901-01\nE-2,Files,{cell}\n"
+  expect_run(boxes, listed, brief_today, CommandResult {
+    exit_code: 1,
+    stderr: "records:3: expected a date from 1901-01-01 on or a blank for \"created\", but found \"{cell}\"\n",
+  })
+}
+
+test "dates in the schedule and --today are still written in full" with scenarios {
+  date = each("2026", "2026-03")
+  statement = each(
+    "hold Tax inquiry: lifted {date}",
+    "scope Tax inquiry: created from {date}\nhold Tax inquiry",
+    "scope Tax inquiry: created through {date}\nhold Tax inquiry",
+  )
+  with_tool(() => {
+    expect run_command("rules records --today {date}").exit_code == 2
+
+    write_file("rules", "{boxes}{statement}\n")
+    write_file("records", "record,rule,created,holds\nE-1,Files,2015,Tax inquiry\n")
+    ran = run_command("rules records {brief_today}")
+    expect (ran.exit_code, ran.stdout) == (1, "")
+    expect ran.stderr.starts_with("rules:3: expected a date")
+  })
+}

@@ -259,17 +259,17 @@ fn read_holds(cell: Str, line: Int, policy: Schedule) -> List<Hold> {
 }
 
 fn read_date(cell: Str, line: Int, event: Str) -> Span {
-  date = time.Date.parse(cell) else fail Problem {
+  span = Span.parse(cell) else fail Problem {
     line,
     message: "expected a date such as 2026-09-30 or a blank for \"{event}\", but found \"{cell}\"",
   }
 
-  if not calendar.is_believable(date) {
+  if not calendar.is_believable(time.Date.from_day_number(span.first)) {
     fail Problem {
       line,
       message: "expected a date from {calendar.earliest_date} on or a blank for \"{event}\", but found \"{cell}\"",
     }
   }
 
-  Span.of_day(date.day_number())
+  span
 }

@@ -69,12 +69,12 @@ spec fn has_cell(record: Record, column: Column, cell: Str, policy: Schedule) ->
   }
 }
 
-// An event's date is the one in its cell, and is never before 1901.
+// An event's date is the day, month or year in its cell, and is never before 1901.
 spec fn gives_date(cell: Str, span: Span?) -> Bool {
   if cell.is_empty() { return span is none }
-  time.Date.parse(cell) is some(date)
-    and date.year >= 1901
-    and span == Span.of_day(date.day_number())
+  span is some(given)
+    and given.is_written_as(cell)
+    and time.date_of_epoch_day(given.first).year >= 1901
 }
 
 // A field's values are the ones in its cell, each of which was declared for it.
