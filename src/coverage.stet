@@ -26,7 +26,11 @@ pub fn check(condition: Condition, record: Record, today: Day) -> Answer {
     }
     :event(event, from, through) => {
       span = clauses.happened_on(event, record.dates, today) else return :not_known
-      met_if((from else span.last) <= span.last <= (through else span.last))
+      (start, end) = (from else span.first, through else span.last)
+      if span.last < start or span.first > end { return :failed }
+
+      // A year or a month that's only partly in the range could be on either side of its edge.
+      if start <= span.first and span.last <= end { :met } else { :not_known }
     }
   }
 }

@@ -707,3 +707,56 @@ test "dates in the schedule and --today are still written in full" with scenario
     expect ran.stderr.starts_with("rules:3: expected a date")
   })
 }
+
+test "a hold covers a year or a month that's in its range" with scenarios {
+  source =
+    boxes + "hold Smith v. Acme\nscope Smith v. Acme: created from 2010-01-01 through 2014-12-31\n"
+  listed = """
+    record,rule,created,holds
+    D-1,Files,2008,
+    D-2,Files,2012,
+    D-3,Files,2013-07,
+    D-4,Files,2016-05,
+    D-5,Files,2008,Smith v. Acme
+    """
+  stdout = """
+    D-1: DESTROY. Disposal date: 2016-01-01.
+    D-2: ON HOLD. Waiting for "Smith v. Acme" to be lifted.
+    D-3: ON HOLD. Waiting for "Smith v. Acme" to be lifted.
+    D-4: DESTROY. Disposal date: 2023-06-01.
+    D-5: ON HOLD. Waiting for "Smith v. Acme" to be lifted.
+    As of 2027-01-06: 2 to destroy, 0 to keep, 0 waiting, 3 on hold.
+
+    """
+  expect_run(source, listed, brief_today, CommandResult { stdout })
+}
+
+test "a year or a month is outside a range only if all its days are" with scenarios {
+  inside = "In the scope on line 4."
+  unsure = `May be in the scope on line 4. Not known: "created".`
+  outside = "F-1: DESTROY."
+  (range, cell, expected) = each(
+    ("through 2015-06-30", "2015", unsure),
+    ("through 2015-01-01", "2015", unsure),
+    ("through 2014-12-31", "2015", outside),
+    ("from 2015-12-31", "2015", unsure),
+    ("from 2016-01-01", "2015", outside),
+    ("from 2015-01-01 through 2015-12-31", "2015", inside),
+    ("from 2015-03-10 through 2015-03-10", "2015", unsure),
+    ("from 2015-03-10 through 2015-03-10", "2015-03", unsure),
+    ("through 2015-03-01", "2015-03", unsure),
+    ("through 2015-02-28", "2015-03", outside),
+    ("from 2015-04-01", "2015-03", outside),
+    ("from 2015-03-01 through 2015-03-31", "2015-03", inside),
+    // This year hasn't ended, so the event hasn't happened.
+    ("through 2015-06-30", "2027", unsure),
+  )
+  with_tool(() => {
+    write_file("rules", boxes + "hold Acme\nscope Acme: created {range}\n")
+    write_file("records", "record,rule,created,holds\nF-1,Files,{cell},\n")
+    stdout = run_command("rules records --today 2027-01-06").stdout
+    expect stdout.contains(expected)
+    expect stdout.starts_with("F-1: ON HOLD.") == (expected != outside)
+    expect stdout.contains("Warning: ") == (expected == outside)
+  })
+}

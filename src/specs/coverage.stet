@@ -11,7 +11,7 @@ spec fn rules_out(condition: Condition, record: Record, today: Day) -> Bool {
     :event(event, from, through) => record.dates.get(event) is some(span)
       and span.last <= today
       and ((from is some(first) and span.last < first)
-        or (through is some(last) and span.last > last))
+        or (through is some(last) and span.first > last))
   }
 }
 
@@ -59,13 +59,17 @@ pub proof fn holds_are_those_that_cover(record: Record, policy: Schedule, today:
   }
 }
 
-// Whether `truth` is the record with anything at all in its blanks, and in its future dates.
+// Whether `truth` is the record with anything at all in its blanks and its future dates, and with
+// any day of a year or a month in place of that.
 spec fn could_be(truth: Record, record: Record, today: Day) -> Bool {
   truth.rule.number == record.rule.number
     and (every field, values in record.values {
       values.is_empty() or truth.values.get(field) == values
     })
-    and every event, span in record.dates { span.last > today or truth.dates.get(event) == span }
+    and every event, span in record.dates {
+      span.last > today
+        or truth.dates.get(event) is some(real) and span.first <= real.last <= span.last
+    }
 }
 
 // Whether a record that has no unknowns meets the condition.
@@ -81,7 +85,7 @@ spec fn meets(truth: Record, condition: Condition) -> Bool {
 }
 
 // No record is cleared while a hold that's in force could cover it, whatever its blanks turn out
-// to be.
+// to be, and whichever day a year or a month stands for.
 pub proof fn blanks_never_escape_a_hold(
   record: Record,
   truth: Record,
