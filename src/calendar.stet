@@ -53,6 +53,16 @@ pub fn Span.parse(text: Str) -> Span? {
   Span.between(try Date.of(year, 1, 1), try Date.of(year, 12, 31), :year)
 }
 
+// As its cell gave it.
+pub fn Span.text(self) -> Text {
+  date = Date.from_day_number(@last)
+  match @unit {
+    :day => "{date}"
+    :month => "{date.year_month()}"
+    :year => date.year.zero_pad(4)
+  }
+}
+
 const earliest_year = 1901
 pub const earliest_date: Text = "{earliest_year}-01-01"
 

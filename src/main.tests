@@ -760,3 +760,66 @@ test "a year or a month is outside a range only if all its days are" with scenar
     expect stdout.contains("Warning: ") == (expected == outside)
   })
 }
+
+test "the reasoning says which dates were filled out" with scenarios {
+  source = """
+    event created
+    event closed
+    rule Files: keep until the later of created and closed
+    """
+  listed = """
+    record,rule,created,closed
+    B-1,Files,2023-02,2024-02
+    B-2,Files,2015,2015-11-30
+    """
+  stdout = """
+    B-1: DESTROY. Disposal date: 2024-03-01.
+      Rule "Files" keeps it through:
+      2024-02-29           the later of
+      2023-02-28             created (given as 2023-02)
+      2024-02-29             closed (given as 2024-02)  <- decides
+
+    B-2: DESTROY. Disposal date: 2016-01-01.
+      Rule "Files" keeps it through:
+      2015-12-31           the later of
+      2015-12-31             created (given as 2015)  <- decides
+      2015-11-30             closed
+
+    As of 2027-01-06: 2 to destroy, 0 to keep, 0 waiting, 0 on hold.
+
+    """
+  expect_run(source, listed, "--today 2027-01-06", CommandResult { stdout })
+}
+
+test "a year or a month hasn't happened until its last day" with scenarios {
+  source = """
+    event audit
+    rule Files: keep until 2 years after audit
+    """
+  listed = """
+    record,rule,audit
+    C-1,Files,2027-01
+    C-2,Files,2027-02
+    C-3,Files,2027
+    """
+  stdout = """
+    C-1: KEEP. Disposal date: 2029-02-01.
+      Rule "Files" keeps it through:
+      2029-01-31           2 years after
+      2027-01-31             audit (given as 2027-01)
+
+    C-2: WAITING for "audit". Soonest disposal date: 2029-02-01.
+      Rule "Files" keeps it through:
+      2029-01-31 or later  2 years after
+      2027-01-31 or later    audit (hasn't happened, expected 2027-02)
+
+    C-3: WAITING for "audit". Soonest disposal date: 2029-02-01.
+      Rule "Files" keeps it through:
+      2029-01-31 or later  2 years after
+      2027-01-31 or later    audit (hasn't happened, expected 2027)
+
+    As of 2027-01-31: 0 to destroy, 1 to keep, 2 waiting, 0 on hold.
+
+    """
+  expect_run(source, listed, "--today 2027-01-31", CommandResult { stdout })
+}

@@ -79,9 +79,10 @@ fn Explainer.assess(self, clause: Clause) -> Finding { clause.assess(@dates, @to
 
 fn Explainer.describe(self, clause: Clause, found: Finding) -> Text {
   match clause {
-    :event(name) if found.is_settled => name
     :event(name) => match @dates.get(name) {
-      some(span) => "{name} (hasn't happened, expected {day_text(span.last)})"
+      some(span) if not found.is_settled => "{name} (hasn't happened, expected {span.text()})"
+      some(span) if span.unit != :day => "{name} (given as {span.text()})"
+      some(_) => name
       none => "{name} (hasn't happened)"
     }
     :after(period, start) if was_moved(period, @assess(start).day, found.day) =>
