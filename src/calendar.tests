@@ -66,3 +66,27 @@ test "a day, a month or a year stands for all its days" {
   expect Span.parse("2015") == span("2015-01-01", "2015-12-31", :year)
   expect Span.parse("9999") == span("9999-01-01", "9999-12-31", :year)
 }
+
+test "each month and year is read, and is shown as it was given" {
+  for year in 0..=9999 {
+    for ending in [
+      "", "-01", "-02", "-03", "-04", "-05", "-06", "-07", "-08", "-09", "-10", "-11", "-12",
+    ] {
+      text = year.zero_pad(4) + ending
+      expect Span.parse(text)?.text() == text
+    }
+  }
+}
+
+test "a date with one slip is refused, or is read as just what it then says" {
+  date = each("2015", "2015-03", "2015-03-09")
+  for at in 0..=date.size {
+    for byte in 0..128 {
+      (before, slip) = (date[..at], Char(u8(byte)))
+      rest = date[min(at + 1, date.size)..]
+      for text in [before + rest, "{before}{slip}{rest}", "{before}{slip}{date[at..]}"] {
+        if Span.parse(text) is some(read) { expect read.text() == text }
+      }
+    }
+  }
+}

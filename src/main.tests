@@ -150,7 +150,7 @@ fn expect_to_match_model(rule: model.Rule, case: model.Case) {
     }
   }
 
-  dates = case.events.map(event => event.map(when => model.text(when.date)) else "").join(",")
+  dates = case.events.map(event => event.map(cell => cell.text()) else "").join(",")
   with_tool(() => {
     write_file("rules", source)
     write_file("records", "record,rule,opened,contract ends,audit,holds\nA,R,{dates},\"{holds}\"\n")

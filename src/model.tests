@@ -64,6 +64,35 @@ pub fn text(date: Date) -> Text {
   "{date.0.zero_pad(4)}-{date.1.zero_pad(2)}-{date.2.zero_pad(2)}"
 }
 
+type Label = month | year
+
+// An event's cell gives the day in full, unless it has a label with only its month or its year.
+pub data Cell { when: When, label: Label? }
+
+pub fn Cell.text(self) -> Text {
+  full = text(@when.date)
+  match @label {
+    none => full
+    some(:month) => full[..7]
+    some(:year) => full[..4]
+  }
+}
+
+// Each day that it could stand for, in order.
+fn Cell.days(self) -> List<Date> {
+  (year, month, _) = @when.date
+  label = @label else return [@when.date]
+  var days = List<Date>(), date = (year, 1, 1)
+  while date.0 == year {
+    if label == :year or date.1 == month { days.push(date) }
+    date = next_day(date)
+  }
+
+  days
+}
+
+fn Cell.last_day(self) -> Date { @days().last() else panic("a cell has a day") }
+
 pub table Event | title: Str {
   opened        | "opened"
   closed        | "contract ends"
@@ -101,7 +130,7 @@ pub fn Rule.text(self) -> Text {
 
 pub type HoldState = absent | open | lifted(When)
 
-pub data Case { fiscal_year: FiscalYear, today: When, events: [When?; 3], holds: [HoldState; 2] }
+pub data Case { fiscal_year: FiscalYear, today: When, events: [Cell?; 3], holds: [HoldState; 2] }
 
 // A hold in its place among a record's holds, and what the reasoning says below it.
 pub data Listing { hold: Int, note: Text = "" }
@@ -109,8 +138,8 @@ pub data Listing { hold: Int, note: Text = "" }
 const both_named: List<Listing> = [Listing { hold: 0 }, Listing { hold: 1 }]
 
 fn Case.happened(self, event: Event) -> Date? {
-  when = try @events[Int(event)]
-  if when.date <= @today.date { when.date } else { none }
+  date = (try @events[Int(event)]).last_day()
+  if date <= @today.date { date } else { none }
 }
 
 // The rule's date if each pending event happened today.
@@ -174,9 +203,12 @@ fn Case.period_text(self, count: Int, unit: Str, whole: Rule, start: Rule) -> Te
 }
 
 fn Case.event_text(self, event: Event) -> Text {
-  if @happened(event) is not none { return event.title }
-  expected = @events[Int(event)].map(when => ", expected {text(when.date)}") else ""
-  "{event.title} (hasn't happened{expected})"
+  cell = @events[Int(event)] else return "{event.title} (hasn't happened)"
+  if @happened(event) is none {
+    return "{event.title} (hasn't happened, expected {cell.text()})"
+  }
+
+  if cell.label is none { event.title } else { "{event.title} (given as {cell.text()})" }
 }
 
 // Gives a clause's own words, and the clauses that go below it.
@@ -253,7 +285,7 @@ pub fn Condition.column(self) -> Text {
 }
 
 // What a row says about a record, apart from its holds.
-pub data Facts { rule: Choice, events: [When?; 3], values: [Values; 2] }
+pub data Facts { rule: Choice, events: [Cell?; 3], values: [Values; 2] }
 
 type Values = List<Choice> where it.size <= 3
 
@@ -271,8 +303,10 @@ fn Facts.meets(self, condition: Condition, today: When) -> Bool? {
     :between(event, a, b) => (event, min(a.date, b.date), max(a.date, b.date))
   }
 
-  date = (try @events[Int(event)]).date
-  if date > today.date { none } else { first <= date and date <= last }
+  cell = try @events[Int(event)]
+  if cell.last_day() > today.date { return none }
+  answers = cell.days().map(date => first <= date and date <= last)
+  if answers.has(true) and answers.has(false) { none } else { answers[0] }
 }
 
 // What the reasoning says about a hold's scopes, given by their lines. It's none if the record is

@@ -353,7 +353,7 @@ fn Draft.add_cell(edit self, column: Column, id: Str, record: Record) {
     :rule => @add_name("rule", rule_names[record.facts.rule])
     :holds => @add_holds(record)
     :event(event) => {
-      date = record.facts.events[Int(event)].map(when => model.text(when.date)) else ""
+      date = record.facts.events[Int(event)].map(cell => cell.text()) else ""
       @add_one_of([date, " {date} ", "\"{date}\""])
     }
     :field(field) => {
