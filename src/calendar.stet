@@ -14,7 +14,7 @@ pub data Period { count: u32, unit: Unit }
 pub data YearEnd { month: time.Month, day: time.Day }
 
 // The days that an event's cell may stand for: one day, or all of a month or a year.
-pub data Span { first: Day, last: Day, unit: Unit }
+pub data Span { first: Day, last: Day, unit: Unit } where first <= last
 
 pub fn Span.of_day(day: Day) -> Span { Span { first: day, last: day, unit: :day } }
 
@@ -42,6 +42,9 @@ pub spec fn Span.is_written_as(self, text: Str) -> Bool {
 // Reads YYYY-MM-DD, YYYY-MM or YYYY. Returns none if the text is anything else.
 pub fn Span.parse(text: Str) -> Span? {
   claim if result is some(span) { span.is_written_as(text) }
+  claim every span: Span {
+    if span.is_written_as(text) { result == span }
+  }
 
   if Date.parse(text) is some(date) { return Span.of_day(date.day_number()) }
   if time.YearMonth.parse(text) is some(month) {

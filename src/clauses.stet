@@ -49,6 +49,13 @@ pub spec fn soonest_history(dates: Dates, today: Day) -> History {
   History { listed: past_dates(dates, today), all_others: today }
 }
 
+// The history in which no pending event ever happens.
+pub spec fn latest_history(dates: Dates, today: Day) -> History {
+  claim could_follow(result, dates, today)
+
+  History { listed: past_dates(dates, today), all_others: calendar.beyond }
+}
+
 fn past_dates(dates: Dates, today: Day) -> Dates {
   var past = dates
   past.retain((_, span) => span.last <= today)
@@ -69,7 +76,7 @@ pub spec fn day_in_hindsight(clause: Clause, history: History) -> Day {
 }
 
 // Putting an event off never brings a clause forward.
-proof fn delay_never_hastens(clause: Clause, early: History, late: History) {
+pub proof fn delay_never_hastens(clause: Clause, early: History, late: History) {
   require every event: Text { early.day_of(event) <= late.day_of(event) }
 
   claim day_in_hindsight(clause, early) <= day_in_hindsight(clause, late)

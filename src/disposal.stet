@@ -81,6 +81,27 @@ pub fn decide(clause: Clause, dates: Dates, holds: [Hold], today: Day) -> Verdic
   if date <= today { :destroy(date) } else { :keep(date) }
 }
 
+// No record is cleared too soon, whichever day a year or a month stands for. If that hasn't ended,
+// or the cell is blank, the event may be on any day at all, even one that's past.
+pub proof fn a_year_or_month_never_clears_too_soon(
+  clause: Clause,
+  dates: Dates,
+  holds: [Hold],
+  today: Day,
+  truth: History,
+) {
+  require today < calendar.beyond
+  require every event, span in dates {
+    span.last > today or span.first <= truth.day_of(event) <= span.last
+  }
+
+  claim if decide(clause, dates, holds, today) is :destroy(date) {
+    day_in_hindsight(clause, truth) < date <= today
+  }
+
+  clauses.delay_never_hastens(clause, truth, clauses.latest_history(dates, today))
+}
+
 // Whether a record with this verdict is kept at least as long as one with the other.
 pub spec fn is_no_sooner(verdict: Verdict, other: Verdict) -> Bool {
   match other {
