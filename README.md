@@ -113,6 +113,10 @@ or else the first that it may be in:
       Hold "Smith v. Acme" hasn't been lifted.
         May be in the scope on line 4. Not known: "department", "created".
 
+An event that's given as [a year or a month](#the-records) fails a range only if all those days are
+outside it. If just some are, it's "Not known". So a box labelled `2015` is held by
+`created through 2015-06-30`, since it may be from March.
+
 ## The records
 
     record,rule,created,contract ends,audit,holds,# location
@@ -122,17 +126,33 @@ or else the first that it may be in:
 The file is UTF-8 CSV. `record` is a unique name, `rule` names a rule, and `holds` lists any holds
 on the record, separated by semicolons. It needn't list those whose scopes cover it. A field's cell
 lists any number of its values in the same way, and a field with no column is blank. A column whose
-title starts with `#` is ignored. Each other column is an event, with dates as YYYY-MM-DD. An event
-hasn't happened if its date is blank or after today.
+title starts with `#` is ignored. Each other column is an event. An event hasn't happened if its
+date is blank or after today. A date has one of three forms, which a file may mix:
+
+| Cell | It counts as |
+|-|-|
+| A day, `2015-03-09` | That day. |
+| A month, `2024-02` | Its last day, 2024-02-29. |
+| A year, `2015` | Its last day, 2015-12-31. |
+
+Periods and cutoffs run from that day, and until then the event hasn't happened. A [scope](#scopes)
+looks at the whole year or month. The reasoning shows which dates were filled out:
+
+      2015-12-31             created (given as 2015)
+      2027-01-06 or later    audit (hasn't happened, expected 2027-03)
+
+Any other form, such as `15`, `2015-3` or `201503`, is a mistake. Dates in the schedule, and
+`--today`, are always written in full.
 
 A date before 1901-01-01 is a mistake, here or in the schedule. Leave an unknown date blank, and
 enter 1901-01-01 for an event that really is older.
 
 The file needn't end with a line break, so one that was cut short can't always be told from a whole
-one. If it was cut just before its last row's holds, that record is read as having none.
+one. If it was cut just before its last row's holds, that record is read as having none. If it
+was cut inside a date, what's left may be read as a year or a month.
 
 ## What's proved, and what's tested
-**Proved of the decision,** for any rule, dates and holds:
+**Proved of the decision,** for any rule, dates and holds, with a year or a month as its last day:
 - A record is cleared exactly when each of its holds was lifted before today, and its time has run
   out whenever its pending events turn out to happen, or if they never do.
 - A disposal date is the first day past both the rule's date and the holds, and no pending event
@@ -144,12 +164,13 @@ one. If it was cut just before its last row's holds, that record is read as havi
   names, apart from those in branches that can't come before a settled one. No other event can
   change its date.
 - Periods and cutoffs give the dates described above, and a later start never gives an earlier end.
+- A cleared record's time has run out whichever day a year or a month really stands for.
 
 **Proved of scopes,** for any schedule and record:
 - A record's holds are exactly those that its row names, and those with a scope of which nothing
   known about it fails a condition.
 - A record is on hold if a hold that's in force could cover it, whatever its blanks and its future
-  dates turn out to be.
+  dates turn out to be, and whichever day a year or a month stands for.
 - Adding a scope never brings a record's disposal forward, and never changes the verdict of a record
   that's outside it.
 
@@ -170,7 +191,8 @@ one. If it was cut just before its last row's holds, that record is read as havi
 - A record has just its row's rule, holds, dates and values. Each date or value goes to the event or
   field in its column's title, and every rule, hold, event, field and value that's named was
   declared.
-- No event is dated before 1901.
+- An event's cell is blank, or is a real day, month or year, and is read as just those days. None is
+  before 1901.
 
 **Proved of the command:**
 - No report is printed unless both files were accepted.
@@ -180,6 +202,7 @@ one. If it was cut just before its last row's holds, that record is read as havi
 
 **Only tested:**
 - That valid files are accepted. The proofs of the readers would hold if they refused everything.
+- That a month is written just as YYYY-MM, which is left to the date library.
 - Splitting a schedule into statements and words, with its comments and indented lines, and reading
   the number and unit of a period and the day that ends the fiscal year.
 - Where a name ends in a scope, and putting a quoted name back together from its words. That a scope
