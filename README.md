@@ -80,8 +80,9 @@ A period or a cutoff covers only its own branch. To count from the later of two 
 `7 years after the later of A and B`.
 
 At a month's end, the later reading wins. A day that the month lacks becomes the 1st of the next
-month, so a year after 2024-02-29 is 2025-03-01. A period from a month's last day runs to a month's
-last day, so six months after June 30 is December 31.
+month, so a year after 2024-02-29 is 2025-03-01, and six months after December 31 is July 1.
+Otherwise, a period from a month's last day runs to a month's last day, so six months after June 30
+is December 31.
 
 ## Scopes
 A scope says once, in the schedule, which records a hold covers:
@@ -152,25 +153,31 @@ one. If it was cut just before its last row's holds, that record is read as havi
 was cut inside a date, what's left may be read as a year or a month.
 
 ## What's proved, and what's tested
-**Proved of the decision,** for any rule, dates and holds, with a year or a month as its last day:
+A record is *cleared* if its verdict is DESTROY. An event is *pending* if its date is blank or after
+today, and a year or a month counts as its last day. The proofs take it that a pending event happens
+today, later or never. If you later give it a date in the past, the record may turn out to be due
+sooner than the report said.
+
+**Proved of the decision,** for any rule, dates and holds:
 - A record is cleared exactly when each of its holds was lifted before today, and its time has run
-  out whenever its pending events turn out to happen, or if they never do.
+  out no matter when its pending events happen.
 - A disposal date is the first day past both the rule's date and the holds, and no pending event
-  can change it. A waiting record's soonest date is the one that it would get if its pending events
-  all happened today. Nothing can bring it forward.
+  can change it.
+- A waiting record's soonest date is the one that it would get if its pending events all happened
+  today. No later day for them gives a sooner one.
 - A later-of clause waits for all its branches. An earlier-of clause is settled exactly when no
   pending branch could come sooner than a settled one.
-- A waiting record awaits at least one event. It awaits exactly the pending events that its rule
-  names, apart from those in branches that can't come before a settled one. No other event can
-  change its date.
+- A waiting record waits for at least one event. It waits for every pending event in its rule,
+  except in an earlier-of branch that can't come before a settled one. No other event can change
+  its date.
 - Periods and cutoffs give the dates described above, and a later start never gives an earlier end.
 - A cleared record's time has run out whichever day a year or a month really stands for.
 
 **Proved of scopes,** for any schedule and record:
-- A record's holds are exactly those that its row names, and those with a scope of which nothing
-  known about it fails a condition.
-- A record is on hold if a hold that's in force could cover it, whatever its blanks and its future
-  dates turn out to be, and whichever day a year or a month stands for.
+- A record's holds are exactly those that its row names, and those with a scope that it's in or may
+  be in.
+- A record is on hold if its blanks, its future dates, or any day of a year or a month could put it
+  in the scope of a hold that's in force.
 - Adding a scope never brings a record's disposal forward, and never changes the verdict of a record
   that's outside it.
 
@@ -201,14 +208,17 @@ was cut inside a date, what's left may be read as a year or a month.
 - The report's warnings are for exactly the holds that are in force and cover none of its records.
 
 **Only tested:**
-- That valid files are accepted. The proofs of the readers would hold if they refused everything.
+- Reading the command line and the two files, and the exit codes.
+- That valid files are accepted. The proofs would still hold if every file were refused.
 - That a month is written just as YYYY-MM, which is left to the date library.
 - Splitting a schedule into statements and words, with its comments and indented lines, and reading
   the number and unit of a period and the day that ends the fiscal year.
-- Where a name ends in a scope, and putting a quoted name back together from its words. That a scope
-  tells one rule from another, which it does by their numbers.
-- Refusing a second condition on one column, a value with a `"` or a `;`, and a field with an
-  event's name.
+- Where a name ends in a scope, and putting a quoted name back together from its words.
+- That `rule is "A"` in a scope matches no rule but A.
+- Refusing extra words after an event or the fiscal year, such as a `hold` line that's indented by
+  mistake. The proofs would still hold if those words were dropped.
+- Refusing a cutoff when there's no fiscal year, a scope with two conditions on one column, a value
+  with a `"` or a `;`, and a field with an event's name.
 - That commenting out a statement's first line is refused, or changes no other statement.
 - Which spellings count as the same name. The proofs use the program's own rule for that. Names
   that only look alike, as with a hyphen and a dash, are different.
