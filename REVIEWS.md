@@ -65,3 +65,77 @@ These keep a record longer:
 9. **A scope holds a year that may be in its range, or that hasn't ended.** `created through 2015-06-30`
    holds `2015`, which is the open question in NOTES.md. It also holds `2027`, no day of which is in
    the range.
+
+## 2027-01-06, a second review, of what the first didn't try
+
+**One bug found, a slow refusal. No wrong verdict was found.**
+
+### What was tried
+- 2,000 random schedules with 25 records each, against a new model of the whole report, with the
+  reasoning, its marks and its scopes' line numbers. They had events such as `paid through` and
+  `valid from`, statements broken over lines and comments, each of LF, CRLF and CR, and cells of
+  several lines. Every report agreed, byte for byte.
+- A misspelled event and a doubled record in each of those, and a scope's first line commented out
+  at the margin in 300. Each mistake in a name was reported on its own line, and no scope's other
+  lines joined the statement above.
+- The 1,000 of those that had only full dates, against a build from before years and months. The
+  output was the same, as the ticket asks.
+- About 20 odd command lines, closed output, and the deepest rule on a 256 KB stack. None panicked.
+- The local date in about 1,200 time zones, which agreed with `date`. `TZ=localtime`, and the 20
+  `right/` zones that were looked at, are refused with advice to give `--today`.
+- Large schedules: long titles, fields with many values, and many holds that cover nothing.
+
+### The bug
+**One misspelled value in 100 rows takes over a minute to refuse, if its field has many values.** A
+field has to declare every value, so a large employer's `custodian` lists all its staff.
+
+    awk 'BEGIN { print "event created\nrule Files: keep until 7 years after created"
+      printf "field custodian: \"maria.newhire@example.org\""
+      for (i = 0; i < 100000; i++) printf ",\n  \"firstname.surname%d@corp.example.com\"", i
+      print "" }' > rules
+    { echo record,rule,created,custodian
+      seq 100 | sed 's/.*/R&,Files,2010,firstnane.surname7@corp.example.com/'; } > records
+    tmp/main rules records
+
+- **The right answer** is the 100 mistakes, in a second or so. With `firstname` spelled right, the
+  report takes 0.15 s, and with one misspelled row, the refusal takes 0.8 s. README.md says that files
+  full of unknown names are refused quickly, and test/mistakes.sh allows 30 s for 100,000 rows.
+- **The program** gave the right messages, after 82 s. Smaller schedules show it too: 100 such rows
+  took 12 s with 20,000 values, and 27 s with 5,000 rules whose 84-character titles were renumbered.
+
+### Gaps, for the owner to decide
+These go on from the nine above, with the same date and rule. The first five can clear a record too
+soon, with exit code 0:
+
+10. **Two values on two lines of a cell can be read as a third.** Say a field has `"Legal"`,
+    `"Operations"` and `"Legal Operations"`. A cell with `Legal`, a line break and `Operations` is
+    read as the last, so it's cleared under a scope on `"Legal"`. The warning that gap 4 asks about
+    would catch this too.
+11. **A `#` that's meant as "number" drops the rest of its line.** `the later of created and audit #2
+    and closed` gives DESTROY while `closed` is blank, if `audit` is an event. And `scope Tax audit #2:`,
+    with `all records` on the next line, goes to an old, lifted hold `Tax audit` if the new hold was
+    never declared. Should a `#` just before a digit be refused?
+12. **Indenting doesn't group.** With `created` in 2010 and `audit` in 2025, the rule below gives
+    DESTROY, though it looks like seven years after both. README.md does say that a period covers
+    only its own branch.
+
+        keep until the later of
+          7 years after created
+            and audit
+
+13. **Other stand-ins for "unknown" pass the limit of 1901.** `1970-01-01` and `1904-01-01`, which are
+    day zero in Unix and in older Mac spreadsheets, both give DESTROY.
+14. **A `--today` in the future makes planned dates count as facts.** With `2072-01-06`, a slip for 2027,
+    a contract that's due to end on 2027-06-30 gets DESTROY, and only the closing line shows the date.
+    If `--today` is given twice, the last one wins. Should a date past the computer's get a warning?
+
+These change no verdict:
+
+15. **Holds that cover nothing are slow.** A million rows, under 1,000 holds in force that each have a
+    scope of two conditions and cover no row, take 130 s with `--brief`. If those holds are lifted,
+    the same verdicts take 29 s. It isn't counted as a bug, since that's 20 times the size that the
+    ticket on scopes asked for. At that size, it takes 6 s.
+16. **A cleared record's reasoning can say "could come first".** Under `the earlier of 1 year after a and
+    5 years after (the earlier of b and c)`, with only `a` given, as `2020`, the verdict is rightly
+    DESTROY. But `b` and `c` each have that mark, below a branch that "can't come sooner". It's true of
+    the inner clause alone, and an auditor may read it as a reason to wait.
