@@ -1,7 +1,7 @@
 # Notes
 
 ## Open questions about the spec
-- Should a year or a month count as its last day in a scope too? The ticket that added them says that they count as that day, and doesn't mention scopes. But then a box labelled `2015` would be cleared under a hold on `created through 2015-06-30`, though it may be from March, against rule 12. So a scope looks at the whole year or month, and that box is held.
+None.
 
 ## Rules that must always hold
 1. No record is cleared too soon, whenever the events that haven't happened turn out to happen, and whichever day a year or a month stands for.
