@@ -823,3 +823,50 @@ test "a year or a month hasn't happened until its last day" with scenarios {
     """
   expect_run(source, listed, "--today 2027-01-31", CommandResult { stdout })
 }
+
+const number_sign = `a name can't contain "#". Put spaces around a comment's "#"`
+
+test "a number sign doesn't drop the rest of a rule" with scenarios {
+  source = """
+    event created
+    event audit
+    event closed
+    rule Audits:
+      keep until the later of created and audit #2 and closed
+    """
+  listed = "record,rule,created,audit,closed\nA,Audits,2010,2011,\n"
+  expect_run(source, listed, brief_today, CommandResult {
+    exit_code: 1,
+    stderr: "rules:5: {number_sign}\n",
+  })
+}
+
+test "a number sign doesn't send a scope to another hold" with scenarios {
+  source = """
+    hold Tax audit: lifted 2020-01-01
+    scope Tax audit{each(" #2", "# 2", "#2")}:
+      all records
+    """
+  listed = "record,rule,created,holds\nA,Files,2010,\n"
+  expect_run(boxes + source, listed, brief_today, CommandResult {
+    exit_code: 1,
+    stderr: "rules:4: {number_sign}\n",
+  })
+}
+
+test "a comment's text and the records can have number signs" with scenarios {
+  source = """
+    #### Schedule #4
+    event created #
+    event closed\t# see memo#7
+    #event audit
+    rule Files: keep until the later of 7 years after created  # policy #12
+      # and by item #3:
+      and 20 years after closed
+    """
+  listed = "record,rule,created,closed,#box\nFile #1,Files,2010,2011,#9\n"
+  expect_run(source, listed, brief_today, CommandResult {
+    stdout: "File #1: KEEP. Disposal date: 2032-01-01.\n"
+      + "As of 2027-01-06: 0 to destroy, 1 to keep, 0 waiting, 0 on hold.\n",
+  })
+}
