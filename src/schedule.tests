@@ -1,4 +1,5 @@
 import ./dates { day }
+import ./office { Office }
 
 fn errors(source: Str) -> List<Text> {
   _ = parse(source) catch e {
@@ -158,6 +159,59 @@ test "commenting out a statement's first line is refused, or changes no other st
   expect parse("{others}{first_line}{gap}# {rest}") == unchanged
   found = parse("{others}{first_line}{gap}{rest}") catch _ { return }
   expect found == unchanged
+}
+
+const number_sign_message = `a name can't contain "#". Put spaces around a comment's "#"`
+
+table Neighbor | text: Str  | is_space: Bool {
+  space        | " "        | true
+  tab          | "\t"       | true
+  no_break     | "\u{a0}"   | true
+  digit        | "2"        | false
+  letter       | "é"        | false
+  quote        | "\""       | false
+  invisible    | "\u{200b}" | false
+}
+
+test "a number sign anywhere in a schedule is a comment if it's spaced, and else a mistake" (
+  office: Office,
+  seed: u32,
+  which: u16,
+  position: u8,
+  left: Neighbor,
+  right: Neighbor?,
+) {
+  valid = office.files(seed).rules.contents()
+  var lines = valid.trim_prefix("\u{feff}").lines().map(line => Text(line))
+  index = Int(which) % lines.size
+  code = Text(lines[index].cut('#').0)
+
+  // It goes after the line's first character, so that the line stays in its own statement.
+  at = if code.is_empty() { 0 } else { 1 + Int(position) % code.size }
+  lines[index] = code[..at] + left.text
+  shortened = lines.join("\n")
+  lines[index] += if right is some(next) { "#{next.text}{code[at..]}#3" } else { "#" }
+  source = lines.join("\n")
+
+  if left.is_space and right?.is_space != false {
+    expect errors(source) == errors(shortened)
+    if errors(source).is_empty() { expect parse(source) == parse(shortened) }
+  } else {
+    expect errors(source).has("{index + 1}: {number_sign_message}")
+  }
+}
+
+test "a number sign is listed with the other mistakes of its stage, once for a statement" {
+  expect errors(" #top\nevent a#1\nevent#2\nhold\nrule r #1: keep until a") == [
+    "1: {number_sign_message}",
+    "2: {number_sign_message}",
+    "3: {number_sign_message}",
+    "4: the hold needs a name",
+  ]
+  expect errors("event a\nrule r #1: keep\n until a #2\nrule s: keep until xyz")
+    == ["2: {number_sign_message}", `4: unknown event "xyz"`]
+  expect errors("event a\n# rule r:\n  #keep until a") == ["3: {number_sign_message}"]
+  expect errors("event a\n# rule r:\n  keep\n  until a #2") == ["3: {stray_message}"]
 }
 
 test "a name that couldn't be used is refused" {
