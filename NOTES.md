@@ -19,6 +19,7 @@ None.
 13. Adding a scope never brings a record's disposal forward, and never changes the verdict of a record that's outside it.
 14. A misspelled name or value, in a scope or a cell, is an error and never a smaller hold.
 15. An event's cell that isn't blank, or a real day, month or year, is an error and never a guess.
+16. A `#` that touches a word, away from the left margin and outside a comment, never silently shortens a statement.
 
 ## Other rules
 - A hold doesn't stop the retention clock. It only suspends destruction, so a record whose time ran out during a hold is cleared on the day after the hold is lifted.
@@ -47,7 +48,8 @@ None.
 - Names that only look alike, as with an en dash or a Cyrillic C in `C-101`, are different names.
 - An event's or a field's name can't be `record`, `rule` or `holds`, start with `the`, end with a full stop, or contain a comma, a parenthesis, `and`, `after`, `cutoff`, `earlier` or `later`. A field and an event can't share a name. A hold's name can't contain `;`, and a value can't contain `"`, `;` or `#`. No other name in the schedule can contain `:` or `#`.
 - In the schedule, a lone CR, a vertical tab and Unicode's line and paragraph breaks each end a line, and so a comment. So does a form feed, which doesn't add to the line numbers.
-- The first line that would continue a statement past a comment at the left margin is a mistake, whether it's indented or starts with `)`. It's reported on its own line, in place of any other mistake in that statement.
+- The first line that would continue a statement past a comment at the left margin is a mistake, whether it's indented or starts with `)`. It's reported on its own line, in place of any other mistake in that statement's words.
+- A `#` without its spaces is reported in the same way, even in quotes or on an indented line of its own, which counts as part of the statement above. A statement with both mistakes reports the earlier, or the `#` if they're on one line.
 - A cutoff is an error unless the schedule defines the fiscal year. `February 28` means just that day, so in a leap year February 29 starts the next fiscal year.
 - Periods are applied one at a time, so `1 month after 1 month after` may be later than `2 months after`.
 - The limit of 1901 covers every event's column, every hold and every scope, even one that nothing uses. It doesn't cover ignored columns or `--today`.

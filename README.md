@@ -62,7 +62,12 @@ It exits with 2 for a bad command line, a file that can't be read or a report th
 
 A statement continues on indented lines, and `#` starts a comment. A comment at the left margin
 can't sit between two lines of one statement, so indent it there. To comment out a statement, put
-`#` on each of its lines.
+`#` at the left margin of each of its lines.
+
+A name can't contain `#`. Away from the left margin, a line's first `#` needs white space before it,
+and white space or the line's end after it, so `audit #2` and `audit# 2` are mistakes. A comment's
+own text may contain anything. **Take care: `audit # 2` is still `audit` and a comment,** so the
+rest of that line is ignored.
 
 Case doesn't matter, and `the` and a rule's closing full stop are optional. After `keep until` comes
 a clause, where A, B and C are clauses too:
@@ -220,6 +225,7 @@ sooner than the report said.
 - Refusing a cutoff when there's no fiscal year, a scope with two conditions on one column, a value
   with a `"` or a `;`, and a field with an event's name.
 - That commenting out a statement's first line is refused, or changes no other statement.
+- That a `#` that touches a word is refused, and never shortens a statement.
 - Which spellings count as the same name. The proofs use the program's own rule for that. Names
   that only look alike, as with a hyphen and a dash, are different.
 - The line that an error points to, and its wording. That an undeclared name is refused is proved.

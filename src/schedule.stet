@@ -196,12 +196,16 @@ fn Schedule.add_declaration(edit self, statement: Statement) {
     }
   }
 
-  (some(keyword), name) = split_heading(statement) else fail Problem {
-    line: statement.line,
-    message: `expected "event", "rule", "hold", "field", "scope" or "fiscal year ends". To continue a rule, indent the line`,
+  (some(keyword), name) = split_heading(statement) else {
+    // A missing keyword comes before a bad line, unless they're on the same one.
+    if statement.bad_line?.line == statement.line { statement.expect_no_bad_line() }
+    fail Problem {
+      line: statement.line,
+      message: `expected "event", "rule", "hold", "field", "scope" or "fiscal year ends". To continue a rule, indent the line`,
+    }
   }
 
-  if keyword is not :rule | :scope { statement.expect_no_stray_line() }
+  if keyword is not :rule | :scope { statement.expect_no_bad_line() }
   match keyword {
     :fiscal => @set_year_end(statement)
     :event => @add_event(name, statement)
@@ -314,7 +318,7 @@ fn read_lifting(name: Str, statement: Statement) -> calendar.Day? {
 }
 
 fn Schedule.add_rule(edit self, name: Str, statement: Statement, vocabulary: grammar.Vocabulary) {
-  statement.expect_no_stray_line()
+  statement.expect_no_bad_line()
   if statement.body.is_at_end() {
     fail Problem {
       line: statement.line,
@@ -340,7 +344,7 @@ fn Schedule.read_scope(
   }
 
   line = statement.line
-  statement.expect_no_stray_line()
+  statement.expect_no_bad_line()
   if statement.body.is_at_end() {
     fail Problem {
       line,

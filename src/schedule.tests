@@ -249,7 +249,8 @@ test "a value that's badly written is refused on its line" {
     (`"a;b"`, "a value can't contain a quote or a semicolon"),
     (`"a "b" c"`, "a value can't contain a quote or a semicolon"),
     (`"a""b"`, "a value can't contain a quote or a semicolon"),
-    (`"a#b"`, `a quote isn't closed. Even in quotes, "#" starts a comment`),
+    (`"a#b"`, number_sign_message),
+    (`"a # b"`, `a quote isn't closed. Even in quotes, "#" starts a comment`),
     (`"a`, `a quote isn't closed. Even in quotes, "#" starts a comment`),
     (`"a"b`, `expected a value in quotes, but found "a"b`),
     (`a`, `expected a value in quotes, but found "a"`),

@@ -22,7 +22,7 @@ pub data Statement {
   heading: Text,
   has_colon: Bool,
   body: Words,
-  stray_line: Int? = none,  // the first that continues it past a comment at the left margin
+  bad_line: Problem? = none,  // the first that's a mistake, whatever the statement's words say
 }
 
 // These end a line too, since an editor may show them that way and a comment would swallow them.
@@ -41,19 +41,31 @@ fn numbered_lines(source: Str) -> List<(Int, Text)> {
   lines
 }
 
+const number_sign_message = `a name can't contain "#". Put spaces around a comment's "#"`
+
+// A comment at the left margin may have been the first line of another statement, whose other lines
+// mustn't join the one above.
+const stray_line_message = "this line would continue a statement past a comment at the left margin. Indent the comment, or comment this line out too"
+
+// A "#" that touches a word may mean "number", so it's left in, for its line to be refused.
+fn without_comment(line: Str) -> Str {
+  (code, some(comment)) = line.cut('#') else return line
+  before = code.chars.last() else return code
+  is_spaced = before.is_space() and (comment.chars.first() is not some(after) or after.is_space())
+  if is_spaced { code } else { line }
+}
+
 pub fn split(source: Str) -> List<Statement> {
   var statements = List<Statement>(), is_past_margin_comment = false
   for (line, whole_line) in numbered_lines(source) {
     if whole_line.starts_with("#") { is_past_margin_comment = true }
-    (code, _) = whole_line.cut('#')
+    code = without_comment(whole_line)
     content = names.tidy(code)
     if content.is_empty() { continue }
 
     continues = code.chars.first() is some(first) and (first.is_space() or first == ')')
     if continues and not statements.is_empty() {
-      edit above = statements[statements.size - 1]
-      above.body.add_line(content, line)
-      if is_past_margin_comment and above.stray_line is none { above.stray_line = line }
+      statements[statements.size - 1].body.add_line(content, line)
     } else {
       is_past_margin_comment = false
       (heading, rest) = content.cut(':')
@@ -64,19 +76,21 @@ pub fn split(source: Str) -> List<Statement> {
         body: Words.new(rest else "", line),
       })
     }
+
+    edit statement = statements[statements.size - 1]
+    if code.has('#') { statement.mark_bad_line(line, number_sign_message) }
+    if is_past_margin_comment { statement.mark_bad_line(line, stray_line_message) }
   }
 
   statements
 }
 
-// A comment at the left margin may have been the first line of another statement, whose other lines
-// mustn't join this one.
-pub fn Statement.expect_no_stray_line(self) {
-  line = @stray_line else return
-  fail Problem {
-    line,
-    message: "this line would continue a statement past a comment at the left margin. Indent the comment, or comment this line out too",
-  }
+fn Statement.mark_bad_line(edit self, line: Int, message: Str) {
+  if @bad_line is none { @bad_line = Problem { line, message } }
+}
+
+pub fn Statement.expect_no_bad_line(self) {
+  if @bad_line is some(problem) { fail problem }
 }
 
 pub fn Words.new(text: Str, line: Int) -> Words {
