@@ -870,3 +870,19 @@ test "a comment's text and the records can have number signs" with scenarios {
       + "As of 2027-01-06: 0 to destroy, 1 to keep, 0 waiting, 0 on hold.\n",
   })
 }
+
+const hidden_row = "this cell has a line break, and enough commas to hide a row. "
+  + `Look for a stray ", or put the cell on one line`
+
+test "ditto marks don't join two rows" with scenarios {
+  listed = """
+    record,rule,created,# location,holds
+    Z,Files,2010,Box 1,Smith
+    A,Files,2010,",Smith
+    B,Files,2010,",
+    """
+  expect_run(boxes + "hold Smith\n", listed, brief_today, CommandResult {
+    exit_code: 1,
+    stderr: "records:3: {hidden_row}\n",
+  })
+}
