@@ -117,3 +117,46 @@ test "a field's column can't be misspelled or repeated" {
     `1: there are two columns for "Team"`,
   ]
 }
+
+const hidden_row = "this cell has a line break, and enough commas to hide a row. "
+  + `Look for a stray ", or put the cell on one line`
+
+test "two stray quotes in any column are refused, on the line of the first" {
+  titles: List<Text> = ["# box", "record", "rule", "closed", "team", "holds", "", "# note"]
+  var rows: List<List<Text>> = [titles]
+  for id in ["A", "B", "C"] {
+    rows.push(["1", id, "Files", "2010", "Sales", "", "", "old"])
+  }
+
+  column = each(0..titles.size)
+  first = each(0..rows.size - 1)
+  second = each(first + 1..rows.size)
+  rows[first][column] = "\"" + each("", rows[first][column])
+  rows[second][column] = each("", rows[second][column]) + "\""
+  ending = each("\n", "\r\n", "\n\n")
+  source = rows.map(cells => cells.join(",")).join(ending)
+  line = 1 + first * ending.count("\n")
+  expect errors(source, rules_with_fields).first() == "{line}: {hidden_row}"
+}
+
+fn any_line_break() -> Text {
+  each("\n", "\r\n", "\r", "\u{b}", "\u{c}", "\u{85}", "\u{2028}", "\u{2029}")
+}
+
+test "a cell needs both a line break and a row's commas to be refused" {
+  commas = each(0..=5)
+  gap = if each(true, false) { any_line_break() } else { each(" ", "\t", "\u{a0}") }
+  cell = "\"#{gap}{",".repeat(commas)}\""
+  (source, line) = each(
+    ("record,rule,\"#\n\",{cell}\nA,Files,,", 2),
+    ("record,rule,#,#\n{cell},Files,,", 2),
+    ("record,rule,#,#\n\nA,Files,\"a\r\nb\nc\rd\",{cell}", 5),
+  )
+  is_refused = commas >= 3 and gap is not " " | "\t" | "\u{a0}"
+  expect errors(source, rules) == if is_refused { ["{line}: {hidden_row}"] } else { [] }
+}
+
+test "a hidden row is blamed before the count of cells, and listed with other mistakes" {
+  expect errors("record,rule,#,#\nA,Files,\",\nB,Files,,\"\nC,,,", rules)
+    == ["2: {hidden_row}", "4: the record needs a rule"]
+}
