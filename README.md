@@ -153,6 +153,11 @@ Any other form, such as `15`, `2015-3` or `201503`, is a mistake. Dates in the s
 A date before 1901-01-01 is a mistake, here or in the schedule. Leave an unknown date blank, and
 enter 1901-01-01 for an event that really is older.
 
+Two stray quotes, such as ditto marks, make one cell of all that's between them. So a cell is a
+mistake if it has a line break and also enough commas to hide a row: at least the number of columns
+less one. That goes for any cell, even an ignored one or a title. A note of several lines with fewer
+commas is fine.
+
 The file needn't end with a line break, so one that was cut short can't always be told from a whole
 one. If it was cut just before its last row's holds, that record is read as having none. If it
 was cut inside a date, what's left may be read as a year or a month.
@@ -226,6 +231,7 @@ sooner than the report said.
   with a `"` or a `;`, and a field with an event's name.
 - That commenting out a statement's first line is refused, or changes no other statement.
 - That a `#` that touches a word is refused, and never shortens a statement.
+- That a cell that could hide a row is refused.
 - Which spellings count as the same name. The proofs use the program's own rule for that. Names
   that only look alike, as with a hyphen and a dash, are different.
 - The line that an error points to, and its wording. That an undeclared name is refused is proved.

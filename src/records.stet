@@ -4,6 +4,7 @@ part specs/records
 import csv
 import time
 import ./calendar { Span }
+import ./cells
 import ./clauses { Dates }
 import ./disposal { Hold }
 import ./fields { Values }
@@ -129,7 +130,9 @@ fn read_header(
   edit found: List<Problem>,
 ) -> List<Column> {
   claim if found.is_empty() { is_header_of(header, result, policy) }
-  claim every problem in found { (old found).has(problem) or problem.line == line }
+  claim every problem in found {
+    (old found).has(problem) or points_into(problem, header, line)
+  }
 
   var columns = List<Column>()
   for index, title in header {
@@ -139,7 +142,10 @@ fn read_header(
         and every i, column in columns { is_title_of(names.tidy(header[i]), column, policy) }
     }
 
-    column = column_of(names.tidy(title), line, policy) catch problem {
+    column = {
+      cells.expect_no_hidden_row(header, index, line, header.size)
+      column_of(names.tidy(title), line, policy)
+    } catch problem {
       found.push(problem)
       continue
     }
@@ -178,7 +184,10 @@ fn column_of(title: Str, line: Int, policy: Schedule) -> Column {
 
 fn read_record(row: [Text], line: Int, columns: [Column], policy: Schedule) -> Record {
   claim if succeeds and has_no_repeats(columns) { is_read_from(result, row, columns, policy) }
-  claim if fails problem { problem.line == line }
+  claim if fails problem { points_into(problem, row, line) }
+
+  // This comes first, since a stray quote can be the cause of any other mistake.
+  for index in 0..row.size { cells.expect_no_hidden_row(row, index, line, columns.size) }
 
   if row.size != columns.size {
     fail Problem {

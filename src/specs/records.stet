@@ -96,3 +96,11 @@ spec fn lists_holds(cell: Str, holds: [Hold], policy: Schedule) -> Bool {
 spec fn is_among(name: Str, holds: [Hold], policy: Schedule) -> Bool {
   name.is_blank() or policy.holds.meaning(name.trim()) is some(hold) and holds.has(hold)
 }
+
+// A mistake is reported on its row's first line, or where a cell with a line break starts.
+spec fn points_into(problem: Problem, row: [Text], line: Int) -> Bool {
+  problem.line == line
+    or problem.unknown is none and any i in 0..row.size {
+      cells.has_line_break(row[i]) and problem.line == cells.start_line(row, i, line)
+    }
+}

@@ -1,0 +1,26 @@
+// Refuses the line breaks in a records file's cells that could change what the file says.
+import ./problems { Problem }
+
+// These are the ones that end a line of the schedule too.
+fn is_line_break(character: Char) -> Bool {
+  character is '\n'..='\r' | '\u{85}' | '\u{2028}' | '\u{2029}'
+}
+
+pub fn has_line_break(text: Str) -> Bool { text.chars.any(is_line_break) }
+
+// The line on which a cell starts, if its row starts on `line`. The CSV library counts only LFs.
+pub fn start_line(row: [Text], index: Size, line: Int) -> Int {
+  line + row[..index].sum(cell => cell.count("\n"))
+}
+
+// Two stray quotes, such as ditto marks, make one valid cell of all that's between them.
+pub fn expect_no_hidden_row(row: [Text], index: Size, line: Int, column_count: Size) {
+  cell = row[index]
+  if has_line_break(cell) and cell.count(",") >= column_count - 1 {
+    fail Problem {
+      line: start_line(row, index, line),
+      message: "this cell has a line break, and enough commas to hide a row. "
+        + `Look for a stray ", or put the cell on one line`,
+    }
+  }
+}
