@@ -160,3 +160,46 @@ test "a hidden row is blamed before the count of cells, and listed with other mi
   expect errors("record,rule,#,#\nA,Files,\",\nB,Files,,\"\nC,,,", rules)
     == ["2: {hidden_row}", "4: the record needs a rule"]
 }
+
+// Any words in a row make a name, so joining two is never caught as a misspelling.
+const joinable: List<Text> = ["a", "b", "c", "a b", "b c", "a b c"]
+
+table Filler | text: Str {
+  semicolon  | ";"
+  line_break | "\n"
+  space      | " "
+  no_break   | "\u{a0}"
+  invisible  | "\u{200b} "
+}
+
+type Gap = List<Filler> where 1 <= it.size <= 3
+
+test "a list is refused just if it has a line break between two words of a name" (
+  gaps: [Gap; 4],
+  is_holds: Bool,
+) {
+  policy = rules
+    + "field team: {joinable.map(name => "\"{name}\"").join(", ")}\n"
+    + joinable.map(name => "hold {name}\n").join("")
+  texts = gaps.map(gap => gap.map(filler => Text(filler.text)).join(""))
+  cell = "{texts[0]}a{texts[1]}b{texts[2]}c{texts[3]}"
+  start = "record,rule,#,{if is_holds { "team,holds" } else { "holds,team" }}\nA,Files,\"\n\",,"
+  source = "{start}\"{cell.replace("\n", any_line_break())}\""
+  on_one_line = "{start}\"{cell.replace("\n", " ")}\""
+
+  found = errors(source, policy)
+  if gaps[1..3].any(gap => gap.has(:line_break) and not gap.has(:semicolon)) {
+    expect found.size == 1 and found[0].starts_with("3: ")
+    expect found[0].ends_with("has a line break inside it. Separate names with semicolons")
+  } else {
+    expect found == errors(on_one_line, policy)
+    if found.is_empty() {
+      expect parse(source, schedule.parse(policy)) == parse(on_one_line, schedule.parse(policy))
+    }
+  }
+}
+
+test "a title, a record's name or its rule can still be on two lines" {
+  source = "record,rule,\"last\naudit\"\n\"Box\n1\",\"Tax\nreturns\",2010"
+  expect errors(source, "event last audit\nrule Tax returns: keep until last audit").is_empty()
+}
