@@ -20,7 +20,7 @@ None.
 14. A misspelled name or value, in a scope or a cell, is an error and never a smaller hold.
 15. An event's cell that isn't blank, or a real day, month or year, is an error and never a guess.
 16. A `#` that touches a word, away from the left margin and outside a comment, never silently shortens a statement.
-17. A line break in a cell never silently hides a row.
+17. A line break in a cell never silently hides a row, or joins two values or holds into one.
 
 ## Other rules
 - A hold doesn't stop the retention clock. It only suspends destruction, so a record whose time ran out during a hold is cleared on the day after the hold is lifted.
@@ -47,6 +47,7 @@ None.
 - Every row has as many cells as the header. Blank rows are skipped, and a column with no title has to be empty.
 - In a cell, a line break is anything that ends a line of the schedule, but only an LF adds to the line numbers. Columns with no title count toward the commas that could hide a row.
 - A cell that could hide a row is reported in place of any other mistake in its row. In the header, the other titles' mistakes are listed too.
+- A title, a record's name or its rule may run over the lines of a cell. An unknown name is reported on its row's first line, wherever its cell starts.
 - Names that differ only in case, spacing or invisible characters are the same name, for records too. Control characters are invisible, and a name needs something that isn't.
 - Names that only look alike, as with an en dash or a Cyrillic C in `C-101`, are different names.
 - An event's or a field's name can't be `record`, `rule` or `holds`, start with `the`, end with a full stop, or contain a comma, a parenthesis, `and`, `after`, `cutoff`, `earlier` or `later`. A field and an event can't share a name. A hold's name can't contain `;`, and a value can't contain `"`, `;` or `#`. No other name in the schedule can contain `:` or `#`.

@@ -1,4 +1,5 @@
 // Refuses the line breaks in a records file's cells that could change what the file says.
+import ./names
 import ./problems { Problem }
 
 // These are the ones that end a line of the schedule too.
@@ -23,4 +24,24 @@ pub fn expect_no_hidden_row(row: [Text], index: Size, line: Int, column_count: S
         + `Look for a stray ", or put the cell on one line`,
     }
   }
+}
+
+// In a list of values or holds, two names on two lines would be read as one.
+pub fn expect_unbroken_names(row: [Text], index: Size, line: Int) {
+  if not has_line_break(row[index]) { return }
+  for name in row[index].split(';') {
+    if is_on_several_lines(name) {
+      fail Problem {
+        line: start_line(row, index, line),
+        message: "\"{names.tidy(name)}\" has a line break inside it. Separate names with semicolons",
+      }
+    }
+  }
+}
+
+fn is_on_several_lines(name: Str) -> Bool {
+  seen = name.chars.filter(character => not names.is_invisible(character))
+  first = seen.find_where(character => not character.is_space()) else return false
+  last = seen.find_last_where(character => not character.is_space()) else return false
+  seen[first..last].any(is_line_break)
 }

@@ -25,7 +25,7 @@ pub fn tidy(text: Str) -> Text {
   tidied
 }
 
-fn is_invisible(character: Char) -> Bool {
+pub fn is_invisible(character: Char) -> Bool {
   unicode.is_default_ignorable(character)
     or unicode.category(character) is :control | :format and not character.is_space()
 }

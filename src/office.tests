@@ -359,7 +359,7 @@ fn Draft.add_cell(edit self, column: Column, id: Str, record: Record) {
     :field(field) => {
       @add_one_of(["\"", "\";"])
       for index, value in record.facts.values[Int(field)] {
-        if index > 0 { @add_one_of([";", " ; ", ";;"]) }
+        if index > 0 { @add_one_of([";", " ; ", ";;", ";\n", "\n;"]) }
         @add_name("{field.title} value", field.values[value])
       }
 
@@ -376,7 +376,7 @@ fn Draft.add_holds(edit self, record: Record) {
     if not record.names(index) { continue }
     for _ in 0..@rng.between(1, 2) {
       @add_name("hold", name)
-      @add_one_of([";", " ; ", ";;"])
+      @add_one_of([";", " ; ", ";;", ";\n", "\n;"])
     }
   }
 

@@ -225,6 +225,7 @@ fn read_record(row: [Text], line: Int, columns: [Column], policy: Schedule) -> R
       }
     }
 
+    if column is :fixed(:holds) | :field(_) { cells.expect_unbroken_names(row, index, line) }
     cell = names.tidy(row[index])
     if cell.is_empty() { continue }
     match column {
