@@ -238,7 +238,8 @@ sooner than the report said.
 - Refusing a cell whose line break could hide a row, or join two values or holds into one.
 - Which spellings count as the same name. The proofs use the program's own rule for that. Names
   that only look alike, as with a hyphen and a dash, are different.
-- The line that an error points to, and its wording. That an undeclared name is refused is proved.
+- The line that an error points to, its wording and the name that it suggests. That an undeclared
+  name is refused is proved.
 - Putting verdicts, warnings and counts into words and printing them, the order of the warnings
   and of a record's holds, the reasoning below each verdict, and finding the computer's date.
 
@@ -248,5 +249,6 @@ model. They also misspell a name anywhere in those files, and expect an error on
 
 The proofs are about runs that finish, and rely on the libraries that read CSV, dates and Unicode.
 The limit on nesting is checked at run time, and test/large.sh runs the deepest rules.
-test/mistakes.sh checks that large files full of unknown names are refused quickly, and
-test/scopes.sh runs half a million records under a hundred scopes.
+test/mistakes.sh checks that large files full of unknown names are refused quickly, test/hints.sh
+does the same for a hundred typos among 100,000 names of each kind, and test/scopes.sh runs half a
+million records under a hundred scopes.

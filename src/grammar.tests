@@ -16,7 +16,9 @@ fn parsed(text: Str, year_end: YearEnd? = june) -> Clause {
 
 fn refusal(text: Str, year_end: YearEnd? = june) -> Text {
   _ = parsed(text, year_end) catch problem {
-    return "{problem.line}: {problem.message}{declared_events().hint(problem)}"
+    suggestions = names.Suggestions.new(declared_events().spellings())
+    hint = problem.unknown.map(missed => suggestions.hint(missed.name)) else ""
+    return "{problem.line}: {problem.message}{hint}"
   }
 
   "accepted"

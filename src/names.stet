@@ -1,5 +1,6 @@
 // Declared names, such as events and holds, which match whatever their case and spacing.
 import unicode
+import ./edits { Pattern, Word }
 import ./problems { Problem, UnknownName }
 
 spec fn without_spaces(text: Str) -> [Char] {
@@ -112,46 +113,42 @@ pub fn unknown(kind: Str, name: Str, line: Int) -> Problem {
 // In the order that they were declared, and spelled as they were.
 pub fn Names.spellings(self) -> List<Text> { @by_key.map((_, entry) => entry.name) }
 
-// What to add to the message if it's about a near miss of one of these names. It searches them all.
-pub fn Names.hint(self, problem: Problem) -> Text {
-  if problem.unknown is some(missed) and missed.kind == @kind {
-    return hint_among(missed.name, @spellings())
+// There are none unless these names are of that kind.
+pub fn Names.spellings_of(self, kind: Str) -> List<Text> {
+  if kind == @kind { @spellings() } else { [] }
+}
+
+// Joins what `select` gives for each declaration, in order, without copying them.
+pub fn Names.flat_map<T, U: Owned>(self, select: fn(T) -> List<U>) -> List<U> {
+  var all = List<U>()
+  for _, entry in @by_key { all.append(select(entry.value)) }
+  all
+}
+
+// The names that a hint can suggest. Making one takes longer than searching it.
+pub type Suggestions { all: List<Suggestion> }
+type Suggestion { spelling: Text, word: Word }
+
+pub fn Suggestions.new(spellings: [Text]) -> Suggestions {
+  Suggestions {
+    all: spellings.map(spelling => Suggestion { spelling, word: Word.new(key(spelling)) }),
+  }
+}
+
+// What to add to the message about an unknown name, if it's a near miss of one of these.
+pub fn Suggestions.hint(self, name: Str) -> Text {
+  typed = Word.new(key(name))
+  var most_edits = max(typed.letters.size / 3, 1), hint = ""
+
+  // A runaway cell is longer than any name, and its pattern could be huge.
+  if @all.all(known => known.word.letters.size < typed.letters.size - most_edits) { return hint }
+
+  var pattern = Pattern.new(typed)
+  for known in @all {
+    count = pattern.edits_to(known.word, most_edits) else continue
+    hint = ". Did you mean \"{known.spelling}\"?"
+    most_edits = count - 1  // A tie goes to the first.
   }
 
-  ""
-}
-
-pub fn hint_among(name: Str, spellings: [Text]) -> Text {
-  by_key = Map.of(spellings, spelling => (key(spelling), spelling))
-  near = closest(key(name), by_key.keys()) else return ""
-  ". Did you mean \"{by_key[near]}\"?"
-}
-
-fn closest(typed: Str, known: [Text]) -> Text? {
-  letters = typed.char_list()
-  most_edits = max(letters.size / 3, 1)
-  in_reach = known.filter(name => (name.char_count() - letters.size).abs() <= most_edits)
-  best = try in_reach.min_by(name => edit_distance(letters, name.char_list()))
-  if edit_distance(letters, best.char_list()) <= most_edits { best } else { none }
-}
-
-// Counts the letters that have to be added, dropped, changed, or swapped with a neighbor.
-fn edit_distance(a: [Char], b: [Char]) -> Int {
-  var two_back = List<Int>(), previous = List.filled_by(b.size + 1, j => Int(j))
-  for i, letter in a {
-    var row: List<Int> = [i + 1]
-    for j, other in b {
-      var edits = min(previous[j + 1], row[j]) + 1
-      edits = min(edits, previous[j] + if letter == other { 0 } else { 1 })
-      if i > 0 and j > 0 and letter == b[j - 1] and a[i - 1] == other {
-        edits = min(edits, two_back[j - 1] + 1)
-      }
-
-      row.push(edits)
-    }
-
-    two_back = replace(edit previous, row)
-  }
-
-  previous[b.size]
+  hint
 }

@@ -54,7 +54,7 @@ test "a character makes a different name just if it can be seen" {
 
 fn refusal(name: Str) -> Text {
   _ = events().find(name, 9) catch problem {
-    return "{problem.line}: {problem.message}{events().hint(problem)}"
+    return "{problem.line}: {problem.message}{Suggestions.new(events().spellings()).hint(name)}"
   }
 
   "accepted"
@@ -81,10 +81,6 @@ test "a name can't be blank or declared twice" {
     unknown: none,
   }
 }
-
-expect edit_distance("kitten".char_list(), "sitting".char_list()) == 3
-expect edit_distance("audit".char_list(), "adutt".char_list()) == 2
-expect edit_distance([], "ab".char_list()) == 2
 
 // The whole table of edits, where a swap of two neighbors counts as one.
 fn plain_edits(a: [Char], b: [Char]) -> Int {
@@ -133,6 +129,6 @@ test "a hint is the first of the nearest names, if a third of the letters would 
   counts = known.map(name => plain_edits(typed.char_list(), name.char_list()))
   nearest = counts.find_min_by(count => count) else panic("there are names")
   is_near = counts[nearest] <= 1 or 3 * counts[nearest] <= typed.char_count()
-  expect hint_among(typed, known)
+  expect Suggestions.new(known).hint(typed)
     == if is_near { ". Did you mean \"{known[nearest]}\"?" } else { "" }
 }

@@ -7,8 +7,8 @@ import ./clauses { Clause }
 import ./disposal { Hold }
 import ./fields { Field }
 import ./grammar
-import ./names { Names }
-import ./problems { Problem }
+import ./names { Names, Suggestions }
+import ./problems { Problem, UnknownName }
 import ./scopes { Scope }
 import ./statements { Statement, Words }
 
@@ -47,9 +47,12 @@ const most_hints = 100
 pub fn Schedule.with_hints(self, take found: List<Problem>) -> List<Problem> {
   claim result.size == found.size
 
+  var by_kind = Map<Text, Suggestions>()
   for index in 0..min(found.size, most_hints) {
     edit problem = found[index]
-    problem.message += @hint(problem)
+    UnknownName { kind, name } = problem.unknown else continue
+    if not by_kind.has(kind) { by_kind[kind] = Suggestions.new(@spellings_of(kind)) }
+    problem.message += by_kind[kind].hint(name)
   }
 
   found
@@ -58,18 +61,13 @@ pub fn Schedule.with_hints(self, take found: List<Problem>) -> List<Problem> {
 // The kind of name that's a column's title, once the schedule has a field.
 pub const event_or_field = "event or field"
 
-fn Schedule.hint(self, problem: Problem) -> Text {
-  missed = problem.unknown else return ""
-  if missed.kind == event_or_field {
-    return names.hint_among(missed.name, @events.spellings() + @fields.spellings())
-  }
+// The names that could have been meant by an unknown one of this kind.
+fn Schedule.spellings_of(self, kind: Str) -> List<Text> {
+  if kind == event_or_field { return @events.spellings() + @fields.spellings() }
+  if kind == "field" { return @fields.spellings() + ["rule"] }
 
-  if missed.kind == "field" {
-    return names.hint_among(missed.name, @fields.spellings() + ["rule"])
-  }
-
-  values = @fields.entries().map(field => field.value.values.hint(problem)).join("")
-  @events.hint(problem) + @holds.hint(problem) + @rules.hint(problem) + values
+  values = @fields.flat_map(field => field.values.spellings_of(kind))
+  @events.spellings_of(kind) + @holds.spellings_of(kind) + @rules.spellings_of(kind) + values
 }
 
 pub fn parse(source: Str) -> Schedule {
