@@ -939,3 +939,38 @@ test "a list with semicolons, or a note with few commas, can be on two lines" wi
     """
   expect_run(boxes + departments, listed, brief_today, CommandResult { stdout })
 }
+
+test "nothing could come first inside a branch that can't come sooner" with scenarios {
+  source = """
+    event a
+    event b
+    event c
+    rule R: keep until the earlier of 1 year after a and 5 years after (the earlier of b and c)
+    """
+  stdout = """
+    A: DESTROY. Disposal date: 2022-01-01.
+      Rule "R" keeps it through:
+      2021-12-31           the earlier of
+      2021-12-31             1 year after  <- decides
+      2020-12-31               a (given as 2020)
+      2032-01-06 or later    5 years after  <- can't come sooner
+      2027-01-06 or later      the earlier of
+      2027-01-06 or later        b (hasn't happened)
+      2027-01-06 or later        c (hasn't happened)
+
+    B: WAITING for "a", "b", "c". Soonest disposal date: 2028-01-07.
+      Rule "R" keeps it through:
+      2028-01-06 or later  the earlier of
+      2028-01-06 or later    1 year after  <- could come first
+      2027-01-06 or later      a (hasn't happened)
+      2032-01-06 or later    5 years after  <- could come first
+      2027-01-06 or later      the earlier of
+      2027-01-06 or later        b (hasn't happened)  <- could come first
+      2027-01-06 or later        c (hasn't happened)  <- could come first
+
+    As of 2027-01-06: 1 to destroy, 0 to keep, 1 waiting, 0 on hold.
+
+    """
+  listed = "record,rule,a\nA,R,2020\nB,R,\n"
+  expect_run(source, listed, "--today 2027-01-06", CommandResult { stdout })
+}
