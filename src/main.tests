@@ -169,6 +169,18 @@ test "a verdict with no holds matches the model's" (rule: model.Rule, case: mode
   expect_to_match_model(rule, model.Case { ..case, holds: [:absent, :absent] })
 }
 
+// Few generated rules have an earlier-of clause deep inside another.
+test "the marks in nested earlier-of clauses match the model's" (
+  branches: [model.Rule; 4],
+  case: model.Case,
+) with scenarios {
+  [a, b, c, d] = branches
+  inner = model.Rule.earlier(b, c, none)
+  middle: model.Rule =
+    each(inner, :cutoff(:years(1, inner)), :later(d, inner, none), :earlier(d, inner, none))
+  expect_to_match_model(:earlier(middle, a, inner), case)
+}
+
 fn expect_whole_report(office: Office, seed: u32, is_brief: Bool) {
   files = office.files(seed)
   with_tool(() => {

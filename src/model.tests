@@ -238,8 +238,9 @@ fn Case.mark(self, branch: Rule, whole: Rule) -> Text {
 fn Case.steps(self, rule: Rule, indent: Str, mark: Str) -> Text {
   (words, below) = @outline(rule)
   certainty = if @is_settled(rule) { "         " } else { " or later" }
-  "  {text(@soonest(rule))}{certainty}  {indent}{words}{mark}\n"
-    + below.map(part => @steps(part, indent + "  ", @mark(part, rule))).join("")
+  var inside = below.map(part => @steps(part, indent + "  ", @mark(part, rule))).join("")
+  if mark == "  <- can't come sooner" { inside = inside.replace("  <- could come first", "") }
+  "  {text(@soonest(rule))}{certainty}  {indent}{words}{mark}\n{inside}"
 }
 
 // All that goes below a verdict.
