@@ -21,12 +21,14 @@ None.
 15. An event's cell that isn't blank, or a real day, month or year, is an error and never a guess.
 16. A `#` that touches a word, away from the left margin and outside a comment, never silently shortens a statement.
 17. A line break in a cell never silently hides a row, or joins two values or holds into one.
+18. A DESTROY or KEEP record's reasoning never says "could come first".
 
 ## Other rules
 - A hold doesn't stop the retention clock. It only suspends destruction, so a record whose time ran out during a hold is cleared on the day after the hold is lifted.
 - An event with a future date hasn't happened, so the record waits as if the date were blank.
 - An event's cell may be a year or a month, which counts as its last day for periods and cutoffs. Until that day the event hasn't happened, even once the year or month has begun.
 - The reasoning says what a cell gave, if that was a year or a month.
+- No line inside a branch that's marked "can't come sooner" is marked "could come first", at any depth and whatever the verdict.
 - An event with a blank date can happen today at the soonest.
 - A hold has no start date. It's in force from when it's in the schedule, whatever `--today` says.
 - A hold has a colon after its name if it's lifted, and otherwise has none. Anything else is an error.

@@ -10,6 +10,14 @@ import ./scopes { Scope }
 
 const date_width = "2027-01-06 or later".size
 
+// What a clause does for the one that it's a branch of.
+table Role         | mark: Str {
+  plain            | ""
+  decides          | "  <- decides"
+  could_come_first | "  <- could come first"
+  ruled_out        | "  <- can't come sooner"
+}
+
 type Explainer { dates: read Dates, today: Day, lines: List<Text> }
 
 // `holds` starts with those that the record's row names.
@@ -20,7 +28,7 @@ pub fn lines(record: Record, holds: [Hold], policy: Schedule, today: Day) -> Lis
     lines: ["Rule \"{record.rule.name}\" keeps it through:"],
   }
 
-  explainer.explain(record.rule.clause, 0, "")
+  explainer.explain(record.rule.clause, 0, :plain, is_moot: false)
 
   for index, hold in holds {
     state = match hold.lifted {
@@ -54,22 +62,25 @@ fn unknown_columns(scope: Scope, record: Record, today: Day) -> List<Text> {
     .map(condition => "\"{condition.column()}\"")
 }
 
-// `role` says what this clause does for the one that it's a branch of.
-fn Explainer.explain(edit self, clause: Clause, depth: Size, role: Str) {
+// A clause is moot if it's inside a branch that's ruled out, so that nothing waits for it.
+fn Explainer.explain(edit self, clause: Clause, depth: Size, role: Role, is_moot: Bool) {
   found = @assess(clause)
   date = day_text(found.day) + if found.is_settled { "" } else { " or later" }
-  @lines.push("{date.pad_end(date_width)}  {"  ".repeat(depth)}{@describe(clause, found)}{role}")
+  mark = if is_moot and role == :could_come_first { "" } else { role.mark }
+  @lines.push("{date.pad_end(date_width)}  {"  ".repeat(depth)}{@describe(clause, found)}{mark}")
 
+  are_parts_moot = is_moot or role == :ruled_out
   match clause {
     :event(_) => {}
-    :after(_, start) | :cutoff(_, start) => @explain(start, depth + 1, "")
+    :after(_, start) | :cutoff(_, start) => @explain(start, depth + 1, :plain, are_parts_moot)
     :later_of(branches) => for branch in branches {
-      @explain(branch, depth + 1, role_in_later_of(@assess(branch), found))
+      @explain(branch, depth + 1, role_in_later_of(@assess(branch), found), are_parts_moot)
     }
     :earlier_of(branches) => {
       first_settled = clauses.first_settled_day(branches.map(branch => @assess(branch)))
       for branch in branches {
-        @explain(branch, depth + 1, role_in_earlier_of(@assess(branch), found, first_settled))
+        branch_role = role_in_earlier_of(@assess(branch), found, first_settled)
+        @explain(branch, depth + 1, branch_role, are_parts_moot)
       }
     }
   }
@@ -101,12 +112,12 @@ fn was_moved(period: Period, start: Day, end: Day) -> Bool {
     and time.Date.from_day_number(start).day != time.Date.from_day_number(end).day
 }
 
-fn role_in_later_of(branch: Finding, whole: Finding) -> Text {
-  if whole.is_settled and branch == whole { "  <- decides" } else { "" }
+fn role_in_later_of(branch: Finding, whole: Finding) -> Role {
+  if whole.is_settled and branch == whole { :decides } else { :plain }
 }
 
-fn role_in_earlier_of(branch: Finding, whole: Finding, first_settled: Day?) -> Text {
-  if branch.could_come_first(first_settled) { return "  <- could come first" }
-  if not branch.is_settled { return "  <- can't come sooner" }
-  if branch == whole { "  <- decides" } else { "" }
+fn role_in_earlier_of(branch: Finding, whole: Finding, first_settled: Day?) -> Role {
+  if branch.could_come_first(first_settled) { return :could_come_first }
+  if not branch.is_settled { return :ruled_out }
+  if branch == whole { :decides } else { :plain }
 }
