@@ -17,7 +17,7 @@ pub fn start_line(row: [Text], index: Size, line: Int) -> Int {
 // Two stray quotes, such as ditto marks, make one valid cell of all that's between them.
 pub fn expect_no_hidden_row(row: [Text], index: Size, line: Int, column_count: Size) {
   cell = row[index]
-  if has_line_break(cell) and cell.count(",") >= column_count - 1 {
+  if cell.count(",") >= column_count - 1 and has_line_break(cell) {
     fail Problem {
       line: start_line(row, index, line),
       message: "this cell has a line break, and enough commas to hide a row. "
