@@ -1,7 +1,7 @@
 # Notes
 
 ## Open questions about the spec
-None.
+- Should a title with a line break and any comma be refused? If a stray quote opens in a title, and the next is in an earlier column of a row, the title takes in fewer commas than the limit and the header grows. Any later row is then refused for its count of cells. But a file of just `record,rule,holds,"# note` and `A,Files,",` is read as having no records, short of rule 17. Nothing is cleared, and it can't be told from a title of two lines, which the ticket allows.
 
 ## Rules that must always hold
 1. No record is cleared too soon, whenever the events that haven't happened turn out to happen, and whichever day a year or a month stands for.

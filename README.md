@@ -158,9 +158,9 @@ mistake if it has a line break and also enough commas to hide a row: at least th
 less one. That goes for any cell, even an ignored one or a title. A note of several lines with fewer
 commas is fine.
 
-In a field's cell or a `holds` cell, a line break inside a value or a hold's name is a mistake, since
-two names could be read as a third. Separate them with semicolons. A line break before or after a
-whole name, as after a semicolon, is fine.
+In a field's cell or a `holds` cell, a line break inside a value or a hold's name is a mistake,
+since two names could be read as a third. Separate them with semicolons. A line break before or
+after a whole name, as after a semicolon, is fine.
 
 The file needn't end with a line break, so one that was cut short can't always be told from a whole
 one. If it was cut just before its last row's holds, that record is read as having none. If it
@@ -235,7 +235,7 @@ sooner than the report said.
   with a `"` or a `;`, and a field with an event's name.
 - That commenting out a statement's first line is refused, or changes no other statement.
 - That a `#` that touches a word is refused, and never shortens a statement.
-- Refusing a cell whose line break could hide a row, or join two values or holds into one.
+- Refusing a cell with a line break and a row's commas, or a line break inside a value or a hold.
 - Which spellings count as the same name. The proofs use the program's own rule for that. Names
   that only look alike, as with a hyphen and a dash, are different.
 - The line that an error points to, its wording and the name that it suggests. That an undeclared

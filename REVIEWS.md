@@ -1,5 +1,8 @@
 # Reviews
 
+Since these reviews, the slow refusal and gaps 4, 10, 11 and 16 have been mended, and the owner has
+settled that a scope looks at the whole year or month (gap 9). Gap 3 now needs a space after its `#`.
+
 ## 2027-01-06, after years and months were added
 
 **No bug found.**
