@@ -1,13 +1,36 @@
 # retain
 
-Works out when records may be destroyed. It reads a retention schedule, written in a small
-language, and a CSV file of records. For each record it prints a disposal date with its reasoning,
-or what the record is waiting for. It changes no files.
+`retain` is a command for records managers, which works out when each record may be destroyed. You
+write your retention schedule in a small language, with rules such as "keep until the later of seven
+years after the contract ends and two years after the audit", and list your records and their dates
+in a CSV file. For each record, it prints a disposal date with its reasoning, or says what the
+record is waiting for. It allows for fiscal cutoffs, legal holds and events that haven't happened,
+and it changes no files. Read its [limits](#limits) before you destroy anything on its word.
+
+## Running it
+From this folder, build the program and run it on the example's schedule and records:
 
     stet build -o tmp/retain
-    tmp/retain examples/schedule.rules examples/records.csv --today 2027-01-06
+    tmp/retain examples/schedule.rules examples/records.csv --today 2027-01-06 --brief
 
-Among the example's verdicts are these:
+It prints a verdict for each record:
+
+    C-101: DESTROY. Disposal date: 2025-03-16.
+    C-102: WAITING for "audit". Soonest disposal date: 2029-01-07.
+    C-103: ON HOLD. Waiting for "Smith v. Acme" to be lifted.
+    I-201: KEEP. Disposal date: 2028-07-01.
+    I-202: DESTROY. Disposal date: 2026-04-01.
+    R-301: DESTROY. Disposal date: 2026-09-01.
+    R-302: WAITING for "claim settled". Soonest disposal date: 2030-01-07.
+    As of 2027-01-06: 3 to destroy, 1 to keep, 2 waiting, 1 on hold.
+
+The *disposal date* is the first day on which a record may be destroyed. A verdict is DESTROY if
+that day has come, KEEP if it's known and still ahead, WAITING if it depends on an event that
+hasn't happened, or ON HOLD if a hold that's in force covers the record. A record is *cleared* if
+its verdict is DESTROY.
+
+Without `--today`, the program uses the computer's local date. Without `--brief`, it gives the
+reasoning below each verdict, as it does for these two:
 
     C-102: WAITING for "audit". Soonest disposal date: 2029-01-07.
       Rule "Contracts" keeps it through:
@@ -24,10 +47,6 @@ Among the example's verdicts are these:
       2018-11-05               created
       Hold "Tax inquiry" was lifted on 2026-03-31.
 
-The *disposal date* is the first day on which a record may be destroyed. A verdict is DESTROY if
-that day has come, KEEP if it's known and still ahead, WAITING if it depends on an event that
-hasn't happened, or ON HOLD.
-
 A hold covers the records that name it, and those in its [scopes](#scopes). If one is in force and
 covers none, its records may have been missed, so the report says so just above its closing `As of`
 line:
@@ -37,8 +56,7 @@ line:
 Standard error gets a warning too. The exit code stays 0, since the hold may cover another file's
 records.
 
-Without `--today`, it uses the computer's local date. `--brief` leaves out the reasoning. If either
-file has mistakes, it lists them by line, prints no verdicts and exits with 1:
+If either file has mistakes, the program lists them by line, prints no verdicts and exits with 1:
 
     schedule.rules:13: unknown event "adit". Did you mean "audit"?
 
@@ -66,8 +84,7 @@ can't sit between two lines of one statement, so indent it there. To comment out
 
 A name can't contain `#`. Away from the left margin, a line's first `#` needs white space before it,
 and white space or the line's end after it, so `audit #2` and `audit# 2` are mistakes. A comment's
-own text may contain anything. **Take care: `audit # 2` is still `audit` and a comment,** so the
-rest of that line is ignored.
+own text may contain anything.
 
 Case doesn't matter, and `the` and a rule's closing full stop are optional. After `keep until` comes
 a clause, where A, B and C are clauses too:
@@ -162,15 +179,50 @@ In a field's cell or a `holds` cell, a line break inside a value or a hold's nam
 since two names could be read as a third. Separate them with semicolons. A line break before or
 after a whole name, as after a semicolon, is fine.
 
-The file needn't end with a line break, so one that was cut short can't always be told from a whole
-one. If it was cut just before its last row's holds, that record is read as having none. If it
-was cut inside a date, what's left may be read as a year or a month.
+## Limits
+The program can't tell the slips below from what you meant. **Each can clear a record too soon.**
+
+**Dates**
+- A date that stands in for "unknown" is believed if it's from 1901 on. That includes 1970-01-01,
+  and 1905-07-16, which a spreadsheet may make of `2024`.
+- A fiscal year's label from `2000-01` to `2011-12` is read as a month, so `2011-12` is December
+  2011.
+- A `--today` in the future gives a forecast, in which the planned dates up to that day count as
+  facts.
+
+**The schedule**
+- A schedule that's cut short may be accepted, as when a rule loses its last branch or a scope its
+  last `or`.
+- If you delete a statement's first line, or comment it out with an indented `# `, its other lines
+  are left to the statement above.
+- `audit # 2` is `audit` and a comment, so the rest of that line is ignored.
+- Indenting doesn't group clauses. In `the later of 7 years after created and audit`, the seven
+  years count only from `created`, however the lines are laid out.
+
+**The records**
+- The file needn't end with a line break, so one that's cut short may be accepted. If its last cell
+  is a list, `Tax; Smith` may be read as just `Tax`, or as no holds or values at all. If it's a date,
+  what's left may be read as a year or a month.
+- `Box 1` and `Box1` are different records, so one may be cleared while the other is held. Names
+  that only look alike are different too, as with an en dash or a Cyrillic C in `C-101`.
+- A `#` doesn't comment out a row. `#A` is a record of its own.
+- Stray quotes can escape the count of commas, and hide a row, if the first is in a title or in a
+  row that's already short of cells. A title with a line break and too few commas is accepted.
+
+**Holds**
+- A record that only may be in a scope silences the warning about a hold that covers nothing. So one
+  blank date can hide a slip such as `created from 2051-01-01` for 2015.
+
+Two other limits never clear a record. Clauses and parentheses nest up to 1,000 levels in all, and a
+deeper rule is a mistake. A date past 9999-12-31 is shown as "after 9999", and never arrives.
 
 ## What's proved, and what's tested
-A record is *cleared* if its verdict is DESTROY. An event is *pending* if its date is blank or after
-today, and a year or a month counts as its last day. The proofs take it that a pending event happens
-today, later or never. If you later give it a date in the past, the record may turn out to be due
-sooner than the report said.
+What's proved holds for every input, and `stet prove` checks it. What's only tested has been tried
+on examples and generated inputs, by `stet test --scripts`.
+
+An event is *pending* if its date is blank or after today, and a year or a month counts as its last
+day. The proofs take it that a pending event happens today, later or never. If you later give it a
+date in the past, the record may turn out to be due sooner than the report said.
 
 **Proved of the decision,** for any rule, dates and holds:
 - A record is cleared exactly when each of its holds was lifted before today, and its time has run
@@ -222,26 +274,27 @@ sooner than the report said.
 - The report's warnings are for exactly the holds that are in force and cover none of its records.
 
 **Only tested:**
-- Reading the command line and the two files, and the exit codes.
-- That valid files are accepted. The proofs would still hold if every file were refused.
-- That a month is written just as YYYY-MM, which is left to the date library.
-- Splitting a schedule into statements and words, with its comments and indented lines, and reading
-  the number and unit of a period and the day that ends the fiscal year.
-- Where a name ends in a scope, and putting a quoted name back together from its words.
-- That `rule is "A"` in a scope matches no rule but A.
-- Refusing extra words after an event or the fiscal year, such as a `hold` line that's indented by
-  mistake. The proofs would still hold if those words were dropped.
-- Refusing a cutoff when there's no fiscal year, a scope with two conditions on one column, a value
-  with a `"` or a `;`, and a field with an event's name.
-- That commenting out a statement's first line is refused, or changes no other statement.
-- That a `#` that touches a word is refused, and never shortens a statement.
-- Refusing a cell with a line break and a row's commas, or a line break inside a value or a hold.
-- Which spellings count as the same name. The proofs use the program's own rule for that. Names
-  that only look alike, as with a hyphen and a dash, are different.
-- The line that an error points to, its wording and the name that it suggests. That an undeclared
-  name is refused is proved.
-- Putting verdicts, warnings and counts into words and printing them, the order of the warnings
-  and of a record's holds, the reasoning below each verdict, and finding the computer's date.
+- The command line and the two files are read correctly, and the exit codes are as described.
+- Valid files are accepted. The proofs would still hold if every file were refused.
+- A month is written just as YYYY-MM, which is left to the date library.
+- A schedule is split into the right statements and words, with its comments and indented lines.
+  The number and unit of a period, and the day that ends the fiscal year, are read as written.
+- A name in a scope ends where it should, and a quoted name is put back together from its words.
+- `rule is "A"` in a scope matches no rule but A.
+- Extra words after an event or the fiscal year are refused, such as a `hold` line that's indented
+  by mistake. The proofs would still hold if those words were dropped.
+- The program refuses a cutoff when there's no fiscal year, a scope with two conditions on one
+  column, a value with a `"` or a `;`, and a field with an event's name.
+- Commenting out a statement's first line at the left margin is refused, or changes no other
+  statement.
+- A `#` that touches a word is refused, and never shortens a statement.
+- A cell with a line break and a row's commas is refused, and so is a line break inside a value or a
+  hold's name.
+- The right spellings count as the same name. The proofs use the program's own rule for that.
+- An error has the right line, wording and suggestion. That an undeclared name is refused is proved.
+- Verdicts, warnings and counts are worded and printed correctly, and so is the reasoning below each
+  verdict. The warnings and a record's holds come in the right order.
+- Without `--today`, the date is the computer's.
 
 The tests generate schedules and records, write them out with statements and columns in any order
 and in varied wording, and compare all of the command's output with that of a separate, plain
