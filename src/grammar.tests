@@ -1,3 +1,5 @@
+import ./mistakes { errors, refusal }
+
 const june = YearEnd { month: 6, day: 30 }
 
 fn declared_events() -> Names<Text> {
@@ -12,16 +14,6 @@ fn declared_events() -> Names<Text> {
 fn parsed(text: Str, year_end: YearEnd? = june) -> Clause {
   vocabulary = Vocabulary { events: declared_events(), year_end }
   read_rule(statements.split("rule r: {text}")[0].body, vocabulary)
-}
-
-fn refusal(text: Str, year_end: YearEnd? = june) -> Text {
-  _ = parsed(text, year_end) catch problem {
-    suggestions = names.Suggestions.new(declared_events().spellings())
-    hint = problem.unknown.map(missed => suggestions.hint(missed.name)) else ""
-    return "{problem.line}: {problem.message}{hint}"
-  }
-
-  "accepted"
 }
 
 fn years(count: u32, take start: Clause) -> Clause { :after(Period { count, unit: :year }, start) }
@@ -53,7 +45,7 @@ test "periods are in days, months or years" {
   )
 
   period = each("7 yeras", "-7 years", "1.5 years", "years", "4294967296 days", "1 year 2 days")
-  expect refusal("keep until {period} after a")
+  expect refusal(() => parsed("keep until {period} after a"))
     == `1: expected a period such as "7 years", "6 months" or "90 days", but found "` + period + `"`
 }
 
@@ -71,30 +63,33 @@ test "each number up to twenty can be a word" {
 }
 
 test "a misspelled event is reported on its own line" {
-  expect refusal("keep until the later of\n  a and\n  2 years after the\n  adit\n  and b")
-    == `4: unknown event "adit". Did you mean "audit"?`
+  rule = "rule r: keep until the later of\n  a and\n  2 years after the\n  adit\n  and b"
+  expect errors("{rule}\nevent a\nevent b\nevent audit")
+    == [`4: unknown event "adit". Did you mean "audit"?`]
 }
 
 test "a clause that could be read in two ways is refused" {
   inner = each("", "2 years after ", "the cutoff of ") + each("earlier", "later")
-  expect refusal("keep until later of {inner} of a and b and c")
+  expect refusal(() => parsed("keep until later of {inner} of a and b and c"))
     == "1: put this clause in parentheses, to show where it ends"
 }
 
 test "nothing is left out or left over" {
-  expect refusal("keep until later of a")
+  expect refusal(() => parsed("keep until later of a"))
     == `1: expected "and" and a second branch, but the statement ends here`
-  expect refusal("keep until later of a and")
+  expect refusal(() => parsed("keep until later of a and"))
     == "1: expected an event, a period or a clause, but the statement ends here"
-  expect refusal("keep until a\n and b") == `2: expected the end of the statement, but found "and"`
-  expect refusal("keep until (a") == `1: expected ")", but the statement ends here`
-  expect refusal("keep until cutoff of a", none)
+  expect refusal(() => parsed("keep until a\n and b"))
+    == `2: expected the end of the statement, but found "and"`
+  expect refusal(() => parsed("keep until (a")) == `1: expected ")", but the statement ends here`
+  expect refusal(() => parsed("keep until cutoff of a", none))
     == `1: a cutoff needs a line such as "fiscal year ends June 30"`
 }
 
 test "nesting that would overflow the stack is refused" {
-  expect refusal("keep until " + "(".repeat(999) + "a" + ")".repeat(999)) == "accepted"
-  expect refusal("keep until " + "(".repeat(100_000))
+  expect refusal(() => parsed("keep until " + "(".repeat(999) + "a" + ")".repeat(999)))
+    == "accepted"
+  expect refusal(() => parsed("keep until " + "(".repeat(100_000)))
     == "1: clauses are nested more than 1,000 deep"
 }
 

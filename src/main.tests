@@ -1,5 +1,6 @@
 // These tests run the real main on a simulated machine.
 import server/scenarios { CommandResult, run_command, start_command, write_file }
+import ./mistakes { hidden_row, number_sign, stray_line, use_semicolons }
 import ./model
 import ./office { Office }
 
@@ -366,8 +367,7 @@ test "what's left of a commented-out rule doesn't join the rule above" with scen
     """
   expect_run(claim_events + source, one_claim, brief_today, CommandResult {
     exit_code: 1,
-    stderr: "rules:7: this line would continue a statement past a comment at the left margin. "
-      + "Indent the comment, or comment this line out too\n",
+    stderr: "rules:7: {stray_line}\n",
   })
 }
 
@@ -836,8 +836,6 @@ test "a year or a month hasn't happened until its last day" with scenarios {
   expect_run(source, listed, "--today 2027-01-31", CommandResult { stdout })
 }
 
-const number_sign = `a name can't contain "#". Put spaces around a comment's "#"`
-
 test "a number sign doesn't drop the rest of a rule" with scenarios {
   source = """
     event created
@@ -883,9 +881,6 @@ test "a comment's text and the records can have number signs" with scenarios {
   })
 }
 
-const hidden_row = "this cell has a line break, and enough commas to hide a row. "
-  + `Look for a stray ", or put the cell on one line`
-
 test "ditto marks don't join two rows" with scenarios {
   listed = """
     record,rule,created,# location,holds
@@ -904,8 +899,6 @@ const departments = """
   hold Smith
   scope Smith: department is "Legal"
   """
-
-const use_semicolons = "has a line break inside it. Separate names with semicolons"
 
 test "two values on two lines aren't read as a third" with scenarios {
   listed = """

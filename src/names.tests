@@ -1,4 +1,5 @@
 import random
+import ./mistakes { refusal }
 
 fn events() -> Names<Int> {
   var names = declaring<Int>("event")
@@ -52,19 +53,16 @@ test "a character makes a different name just if it can be seen" {
   }
 }
 
-fn refusal(name: Str) -> Text {
-  _ = events().find(name, 9) catch problem {
-    return "{problem.line}: {problem.message}{Suggestions.new(events().spellings()).hint(name)}"
-  }
-
-  "accepted"
+test "a misspelling is refused" {
+  typo = each("contract edns", "contract_ends", "contracts end", "adiut", "merger")
+  expect refusal(() => events().find(typo, 9)) == "9: unknown event \"{typo}\""
 }
 
-test "a misspelling is refused, with the nearest name as a hint" {
-  typo = each("contract edns", "contract_ends", "contracts end")
-  expect refusal(typo) == "9: unknown event \"{typo}\". Did you mean \"Contract ends\"?"
-  expect events().find("adiut", 9) fails Problem { line: 9, .. }
-  expect refusal("merger") == `9: unknown event "merger"`
+test "the hint is the nearest name, as it was declared" {
+  suggestions = Suggestions.new(events().spellings())
+  expect suggestions.hint(each("contract edns", "contract_ends", "contracts end"))
+    == `. Did you mean "Contract ends"?`
+  expect suggestions.hint("merger") == ""
 }
 
 test "a name can't be blank or declared twice" {

@@ -1,16 +1,8 @@
 import ./dates { day }
+import ./mistakes { errors, hidden_row, use_semicolons }
 
 const rules = "event audit\nevent closed\nrule Files: keep until closed\n"
 const rules_with_holds = rules + "hold Acme, Inc.\nhold Tax: lifted 2020-01-01\n"
-
-fn errors(source: Str, rules_text: Str = rules_with_holds) -> List<Text> {
-  policy = schedule.parse(rules_text) catch _ { panic("the rules are valid") }
-  _ = parse(source, policy) catch e {
-    return e.all.map(problem => "{problem.line}: {problem.message}")
-  }
-
-  []
-}
 
 test "a spreadsheet's export is read" {
   source = "\u{feff}Closed,Record, rule ,# box,Holds,audit,\r\n"
@@ -23,49 +15,52 @@ test "a spreadsheet's export is read" {
 }
 
 test "a spreadsheet's first row can be empty" {
-  expect errors(",,\r\nrecord,rule,holds\r\nA,Files,\r\n").is_empty()
+  expect errors(rules_with_holds, ",,\r\nrecord,rule,holds\r\nA,Files,\r\n").is_empty()
 }
 
 test "a misspelled or repeated column is an error on the header's line" {
-  expect errors("\nrecord,rule,holds,clsoed\nA,Files,,")
+  expect errors(rules_with_holds, "\nrecord,rule,holds,clsoed\nA,Files,,")
     == [`2: unknown event "clsoed". Did you mean "closed"?`]
-  expect errors("record,rule,holds,audit,Audit") == [`1: there are two columns for "Audit"`]
-  expect errors("record,rule,holds,holds") == [`1: there are two columns for "holds"`]
+  expect errors(rules_with_holds, "record,rule,holds,audit,Audit")
+    == [`1: there are two columns for "Audit"`]
+  expect errors(rules_with_holds, "record,rule,holds,holds")
+    == [`1: there are two columns for "holds"`]
 }
 
 test "the holds column can only be left out if the schedule has no holds" {
-  expect errors("record,rule") == [`1: the header needs a column called "holds"`]
+  expect errors(rules_with_holds, "record,rule") == [`1: the header needs a column called "holds"`]
   expect parse("record,rule\nA,Files", schedule.parse(rules)).size == 1
-  expect errors("").size == 3
+  expect errors(rules_with_holds, "").size == 3
 }
 
 test "an invisible character doesn't give a held record a second row" {
-  expect errors("record,rule,holds\nA,Files,\"Acme, Inc.\"\nA\u{200b},Files,")
+  expect errors(rules_with_holds, "record,rule,holds\nA,Files,\"Acme, Inc.\"\nA\u{200b},Files,")
     == ["3: the record \"A\u{200b}\" is already on line 2"]
 }
 
 test "a control character doesn't give a held record a second row" {
-  expect errors("record,rule,holds\nA,Files,\"Acme, Inc.\"\nA\u{1f},Files,")
+  expect errors(rules_with_holds, "record,rule,holds\nA,Files,\"Acme, Inc.\"\nA\u{1f},Files,")
     == ["3: the record \"A\u{1f}\" is already on line 2"]
 }
 
 test "a record's name can't be just a direction mark" {
-  expect errors("record,rule,holds\n\u{200e},Files,") == ["2: the record needs a name"]
+  expect errors(rules_with_holds, "record,rule,holds\n\u{200e},Files,")
+    == ["2: the record needs a name"]
 }
 
 test "each misspelling is listed, and the first hundred get a hint" {
-  found = errors("record,rule,holds" + "\nA,Filse,".repeat(101))
+  found = errors(rules_with_holds, "record,rule,holds" + "\nA,Filse,".repeat(101))
   expect found[99..]
     == [`101: unknown rule "Filse". Did you mean "Files"?`, `102: unknown rule "Filse"`]
 }
 
 test "a hint is a name of the right kind" {
-  expect errors("record,rule,holds\nA,closed,\nB,Files,Files")
+  expect errors(rules_with_holds, "record,rule,holds\nA,closed,\nB,Files,Files")
     == [`2: unknown rule "closed"`, `3: unknown hold "Files"`]
 }
 
 test "each bad row is reported" {
-  expect errors("""
+  expect errors(rules_with_holds, """
     record,rule,closed,holds,
     A,Files,2021-02-29,,
     B,Filse,,,
@@ -103,7 +98,7 @@ test "a cell lists any number of its field's values" {
 
 test "a value that isn't its own field's is a mistake, with a hint from that field" {
   source = "record,rule,team,custodian\nA,Files,Legal; Slaes,\nB,Files,Legale,\nC,Files,,Sales"
-  expect errors(source, rules_with_fields) == [
+  expect errors(rules_with_fields, source) == [
     `2: unknown Team value "Slaes". Did you mean "Sales"?`,
     `3: unknown Team value "Legale". Did you mean "Legal"?`,
     `4: unknown custodian value "Sales"`,
@@ -111,15 +106,12 @@ test "a value that isn't its own field's is a mistake, with a hint from that fie
 }
 
 test "a field's column can't be misspelled or repeated" {
-  expect errors("record,rule,taem,adit,team,Team", rules_with_fields) == [
+  expect errors(rules_with_fields, "record,rule,taem,adit,team,Team") == [
     `1: unknown event or field "taem". Did you mean "Team"?`,
     `1: unknown event or field "adit". Did you mean "audit"?`,
     `1: there are two columns for "Team"`,
   ]
 }
-
-const hidden_row = "this cell has a line break, and enough commas to hide a row. "
-  + `Look for a stray ", or put the cell on one line`
 
 test "two stray quotes in any column are refused, on the line of the first" {
   titles: List<Text> = ["# box", "record", "rule", "closed", "team", "holds", "", "# note"]
@@ -136,7 +128,7 @@ test "two stray quotes in any column are refused, on the line of the first" {
   ending = each("\n", "\r\n", "\n\n")
   source = rows.map(cells => cells.join(",")).join(ending)
   line = 1 + first * ending.count("\n")
-  expect errors(source, rules_with_fields).first() == "{line}: {hidden_row}"
+  expect errors(rules_with_fields, source).first() == "{line}: {hidden_row}"
 }
 
 fn any_line_break() -> Text {
@@ -153,11 +145,11 @@ test "a cell needs both a line break and a row's commas to be refused" {
     ("record,rule,#,#\n\nA,Files,\"a\r\nb\nc\rd\",{cell}", 5),
   )
   is_refused = commas >= 3 and gap is not " " | "\t" | "\u{a0}"
-  expect errors(source, rules) == if is_refused { ["{line}: {hidden_row}"] } else { [] }
+  expect errors(rules, source) == if is_refused { ["{line}: {hidden_row}"] } else { [] }
 }
 
 test "a hidden row is blamed before the count of cells, and listed with other mistakes" {
-  expect errors("record,rule,#,#\nA,Files,\",\nB,Files,,\"\nC,,,", rules)
+  expect errors(rules, "record,rule,#,#\nA,Files,\",\nB,Files,,\"\nC,,,")
     == ["2: {hidden_row}", "4: the record needs a rule"]
 }
 
@@ -187,12 +179,12 @@ test "a list is refused just if it has a line break between two words of a name"
   source = "{start}\"{cell.replace("\n", any_line_break())}\""
   on_one_line = "{start}\"{cell.replace("\n", " ")}\""
 
-  found = errors(source, policy)
+  found = errors(policy, source)
   if gaps[1..3].any(gap => gap.has(:line_break) and not gap.has(:semicolon)) {
     expect found.size == 1 and found[0].starts_with("3: ")
-    expect found[0].ends_with("has a line break inside it. Separate names with semicolons")
+    expect found[0].ends_with(use_semicolons)
   } else {
-    expect found == errors(on_one_line, policy)
+    expect found == errors(policy, on_one_line)
     if found.is_empty() {
       expect parse(source, schedule.parse(policy)) == parse(on_one_line, schedule.parse(policy))
     }
@@ -201,5 +193,5 @@ test "a list is refused just if it has a line break between two words of a name"
 
 test "a title, a record's name or its rule can still be on two lines" {
   source = "record,rule,\"last\naudit\"\n\"Box\n1\",\"Tax\nreturns\",2010"
-  expect errors(source, "event last audit\nrule Tax returns: keep until last audit").is_empty()
+  expect errors("event last audit\nrule Tax returns: keep until last audit", source).is_empty()
 }

@@ -1,13 +1,6 @@
 import ./dates { day }
+import ./mistakes { errors, number_sign, stray_line }
 import ./office { Office }
-
-fn errors(source: Str) -> List<Text> {
-  _ = parse(source) catch e {
-    return e.all.map(problem => "{problem.line}: {problem.message}")
-  }
-
-  []
-}
 
 test "statements come in any order" {
   schedule = parse("""
@@ -75,11 +68,8 @@ test "a hold is only lifted by a clear statement" {
   expect errors("hold a\nhold A: lifted 2025-01-01") == [`2: the hold "A" is already on line 1`]
 }
 
-const stray_message = "this line would continue a statement past a comment at the left margin. "
-  + "Indent the comment, or comment this line out too"
-
 test "a hold isn't lifted by what's left of the next one" {
-  expect errors("hold Acme\n# hold Tax:\n  lifted 2020-01-01") == ["3: {stray_message}"]
+  expect errors("hold Acme\n# hold Tax:\n  lifted 2020-01-01") == ["3: {stray_line}"]
   expect errors("hold Acme\n{each("", "  # hold Tax:")}\n  lifted 2020-01-01")
     == [`3: this line continues the hold "Acme", which needs a colon after its name to be lifted`]
 }
@@ -94,13 +84,13 @@ test "no statement goes on past a comment at the left margin" {
     ("fiscal year ends June 30", "  2025"),
   )
   between = each("#\n\n", "\n# note\n", "# note\n  # note\n", "\u{c}# note\n\n")
-  expect errors("event a\n{start}\n{between}{rest}") == ["5: {stray_message}"]
+  expect errors("event a\n{start}\n{between}{rest}") == ["5: {stray_line}"]
 }
 
 test "a stray line is listed with the other mistakes of its stage" {
   expect errors(
     "event a\nrule r: keep until\n#\n a\nrule s: keep until\n xyz\nrule t: keep\n#\n until a"
-  ) == ["4: {stray_message}", `6: unknown event "xyz"`, "9: {stray_message}"]
+  ) == ["4: {stray_line}", `6: unknown event "xyz"`, "9: {stray_line}"]
 }
 
 test "the first statement can be indented, below a comment" {
@@ -161,8 +151,6 @@ test "commenting out a statement's first line is refused, or changes no other st
   expect found == unchanged
 }
 
-const number_sign_message = `a name can't contain "#". Put spaces around a comment's "#"`
-
 table Neighbor | text: Str  | is_space: Bool {
   space        | " "        | true
   tab          | "\t"       | true
@@ -197,21 +185,17 @@ test "a number sign anywhere in a schedule is a comment if it's spaced, and else
     expect errors(source) == errors(shortened)
     if errors(source).is_empty() { expect parse(source) == parse(shortened) }
   } else {
-    expect errors(source).has("{index + 1}: {number_sign_message}")
+    expect errors(source).has("{index + 1}: {number_sign}")
   }
 }
 
 test "a number sign is listed with the other mistakes of its stage, once for a statement" {
-  expect errors(" #top\nevent a#1\nevent#2\nhold\nrule r #1: keep until a") == [
-    "1: {number_sign_message}",
-    "2: {number_sign_message}",
-    "3: {number_sign_message}",
-    "4: the hold needs a name",
-  ]
+  expect errors(" #top\nevent a#1\nevent#2\nhold\nrule r #1: keep until a")
+    == ["1: {number_sign}", "2: {number_sign}", "3: {number_sign}", "4: the hold needs a name"]
   expect errors("event a\nrule r #1: keep\n until a #2\nrule s: keep until xyz")
-    == ["2: {number_sign_message}", `4: unknown event "xyz"`]
-  expect errors("event a\n# rule r:\n  #keep until a") == ["3: {number_sign_message}"]
-  expect errors("event a\n# rule r:\n  keep\n  until a #2") == ["3: {stray_message}"]
+    == ["2: {number_sign}", `4: unknown event "xyz"`]
+  expect errors("event a\n# rule r:\n  #keep until a") == ["3: {number_sign}"]
+  expect errors("event a\n# rule r:\n  keep\n  until a #2") == ["3: {stray_line}"]
 }
 
 test "a name that couldn't be used is refused" {
@@ -249,7 +233,7 @@ test "a value that's badly written is refused on its line" {
     (`"a;b"`, "a value can't contain a quote or a semicolon"),
     (`"a "b" c"`, "a value can't contain a quote or a semicolon"),
     (`"a""b"`, "a value can't contain a quote or a semicolon"),
-    (`"a#b"`, number_sign_message),
+    (`"a#b"`, number_sign),
     (`"a # b"`, `a quote isn't closed. Even in quotes, "#" starts a comment`),
     (`"a`, `a quote isn't closed. Even in quotes, "#" starts a comment`),
     (`"a"b`, `expected a value in quotes, but found "a"b`),
@@ -303,7 +287,7 @@ test "each bad scope is reported, and a misspelled name gets a hint" {
       `11: unknown event "craeted". Did you mean "created"?`,
       `12: expected "scope HOLD: ...", with "all records" or a condition after the colon`,
       `13: expected "scope HOLD: ...", with "all records" or a condition after the colon`,
-      "16: {stray_message}",
+      "16: {stray_line}",
     ]
 }
 

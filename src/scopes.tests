@@ -1,4 +1,5 @@
 import ./dates { day }
+import ./mistakes { refusal }
 
 const declarations = """
   event created
@@ -25,15 +26,10 @@ fn parsed(text: Str) -> List<Condition> {
   read_conditions(statements.split("scope h: {text}")[0].body, vocabulary)
 }
 
-fn refusal(text: Str) -> Text {
-  _ = parsed(text) catch problem { return "{problem.line}: {problem.message}" }
-  "accepted"
-}
-
 test "all records has no conditions, and stands alone" {
   expect parsed(each("all records", "ALL\n  Records.")).is_empty()
-  expect refusal(each("all", `all records and team is "Sales"`, `team is "Sales" and all records`))
-    .starts_with("1: expected a condition such as")
+  text = each("all", `all records and team is "Sales"`, `team is "Sales" and all records`)
+  expect refusal(() => parsed(text)).starts_with("1: expected a condition such as")
 }
 
 test "conditions are joined by and, and names by or" {
@@ -66,11 +62,12 @@ test "either half of a range can be left out, whatever words the event's name ha
   expect parsed("{event} from 1901-01-01") == [:event(event, from, none)]
   expect parsed("{event} through 9999-12-31") == [:event(event, none, through)]
   expect parsed("{event} from 1901-01-01 through 9999-12-31") == [:event(event, from, through)]
-  expect refusal(event + each(" from", " through", " from through 2019-12-31 x")) != "accepted"
+  expect refusal(() => parsed(event + each(" from", " through", " from through 2019-12-31 x")))
+    != "accepted"
 }
 
 test "a range that could be about either of two events is refused" {
-  expect refusal("sent from 2015-01-01 through 2019-12-31")
+  expect refusal(() => parsed("sent from 2015-01-01 through 2019-12-31"))
     == `1: this could be about "sent" or "sent from 2015-01-01". Rename one of those events`
 }
 
@@ -96,19 +93,19 @@ test "a mistake in a condition is refused on its line" {
     ("SENT through 2019-12-31", `the scope already has a condition on "sent"`),
     (`what it is is "Memo"`, `the scope already has a condition on "what it is"`),
   )
-  expect refusal(
-    "sent from 2001-01-01 and what it is is \"Memo\"\n  and {condition}\n  and valid through from 2001-01-01"
-  ) == "2: {message}"
+  text = "sent from 2001-01-01 and what it is is \"Memo\"\n  and {condition}\n"
+    + "  and valid through from 2001-01-01"
+  expect refusal(() => parsed(text)) == "2: {message}"
 }
 
 test "a scope has one condition on the rule" {
-  expect refusal("rule is \"5\"\" disks\" and\n  rule is \"5\"\" disks\"")
+  expect refusal(() => parsed("rule is \"5\"\" disks\" and\n  rule is \"5\"\" disks\""))
     == `2: the scope already has a condition on "rule"`
 }
 
 test "what isn't a condition is refused" {
   text =
     each("created", "team is Sales", `team is not "Sales"`, `is "Sales"`, "from 2015-01-01", ".")
-  expect refusal(text).starts_with("1: expected a condition such as")
-  expect refusal(`team is "Sales" and`).ends_with("but the statement ends here")
+  expect refusal(() => parsed(text)).starts_with("1: expected a condition such as")
+  expect refusal(() => parsed(`team is "Sales" and`)).ends_with("but the statement ends here")
 }
