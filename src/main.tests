@@ -25,13 +25,37 @@ const rows = """
   C-5,Contracts,2015-03-01,2020-05-01,Tax
   """
 
-fn with_tool(scene: fn()) {
+// The smallest useful schedule, which tests add to from line 3.
+pub const boxes = "event created\nrule Files: keep until 7 years after created\n"
+
+pub const full_today = "--today 2027-01-06"
+pub const brief_today = "--today 2027-01-06 --brief"
+
+fn with_files(rules_text: Str, records_text: Str, scene: fn()) {
   scenarios.run(
     main,
     autostart: false,
-    files: [("rules", rules), ("records", header + rows)],
+    files: [("rules", rules_text), ("records", records_text)],
     scene,
   )
+}
+
+pub fn run_on(rules_text: Str, records_text: Str, options: Str = "") -> CommandResult {
+  var ran = CommandResult {}
+  with_files(rules_text, records_text, () => { ran = run_command("rules records {options}") })
+  ran
+}
+
+pub fn expect_run(rules_text: Str, records_text: Str, options: Str, expected: CommandResult) {
+  expect run_on(rules_text, records_text, options) == expected
+}
+
+// The files are refused with just this one line, and get no verdicts.
+pub fn expect_mistake(rules_text: Str, records_text: Str, line: Str) {
+  expect_run(rules_text, records_text, brief_today, CommandResult {
+    exit_code: 1,
+    stderr: "{line}\n",
+  })
 }
 
 test "each record gets a verdict" with scenarios {
@@ -44,10 +68,7 @@ test "each record gets a verdict" with scenarios {
     As of 2027-01-06: 2 to destroy, 1 to keep, 1 waiting, 1 on hold.
 
     """
-  with_tool(() => {
-    expect run_command("rules records --today 2027-01-06 --brief")
-      == CommandResult { stdout: expected }
-  })
+  expect_run(rules, header + rows, brief_today, CommandResult { stdout: expected })
 }
 
 test "the reasoning comes below the verdict" with scenarios {
@@ -64,64 +85,48 @@ test "the reasoning comes below the verdict" with scenarios {
     As of 2027-01-06: 2 to destroy, 1 to keep, 1 waiting, 1 on hold.
 
     """
-  with_tool(() => {
-    expect run_command("rules records --today 2027-01-06").stdout.ends_with(expected)
-  })
+  expect run_on(rules, header + rows, full_today).stdout.ends_with(expected)
 }
 
-test "a misspelled event points to its line, and nothing is cleared" with scenarios {
-  with_tool(() => {
+test "a misspelled event points to its file and line, and nothing is cleared" with scenarios {
+  message = `unknown event "adit". Did you mean "audit"?`
+  with_files(rules, header + rows, () => {
     write_file("typo", rules.replace("the audit", "the adit"))
-    expect run_command("typo records") == CommandResult {
-      exit_code: 1,
-      stderr: "typo:8: unknown event \"adit\". Did you mean \"audit\"?\n",
-    }
+    expect run_command("typo records")
+      == CommandResult { exit_code: 1, stderr: "typo:8: {message}\n" }
 
     write_file("typo", header.replace("audit", "adit") + rows)
-    expect run_command("rules typo") == CommandResult {
-      exit_code: 1,
-      stderr: "typo:1: unknown event \"adit\". Did you mean \"audit\"?\n",
-    }
+    expect run_command("rules typo")
+      == CommandResult { exit_code: 1, stderr: "typo:1: {message}\n" }
   })
 }
 
 test "a mistake in the last row stops the first from being cleared" with scenarios {
-  with_tool(() => {
-    write_file("records", header + rows + "\nC-1,Contracts,,,Acme")
-    expect run_command("rules records") == CommandResult {
-      exit_code: 1,
-      stderr: "records:7: the record \"C-1\" is already on line 2\n",
-    }
-  })
+  listed = header + rows + "\nC-1,Contracts,,,Acme"
+  expect_mistake(rules, listed, `records:7: the record "C-1" is already on line 2`)
 }
 
 test "a hold that's in force and covers nothing gets a warning" with scenarios {
-  with_tool(() => {
-    write_file("records", header)
-    expect run_command("rules records --today 2027-01-06") == CommandResult {
-      stdout: "Warning: the hold \"Acme\" is in force, but covers no record in this file.\n"
-        + "As of 2027-01-06: 0 to destroy, 0 to keep, 0 waiting, 0 on hold.\n",
-      stderr: "rules:4: warning: the hold \"Acme\" is in force, but no record names it\n",
-    }
+  source = boxes + "hold Tax: lifted 2026-03-31\nhold Acme\n"
+  expect_run(source, "record,rule,holds\n", full_today, CommandResult {
+    stdout: "Warning: the hold \"Acme\" is in force, but covers no record in this file.\n"
+      + "As of 2027-01-06: 0 to destroy, 0 to keep, 0 waiting, 0 on hold.\n",
+    stderr: "rules:4: warning: the hold \"Acme\" is in force, but no record names it\n",
   })
 }
 
 test "a record's name can't forge a verdict" with scenarios {
-  with_tool(() => {
-    write_file("records", header + "\"A\nB\u{1b}[2K\",Contracts,,,Acme")
-    expect run_command("rules records").stdout.starts_with("A B\u{fffd}[2K: ON HOLD.")
-  })
+  ran = run_on(rules, header + "\"A\nB\u{1b}[2K\",Contracts,,,Acme")
+  expect ran.stdout.starts_with("A B\u{fffd}[2K: ON HOLD.")
 }
 
 test "a hold's name can't overwrite its warning" with scenarios {
-  with_tool(() => {
-    write_file("rules", rules + "\nhold A\u{1b}[2K")
-    expect run_command("rules records").stdout.contains("\nWarning: the hold \"A\u{fffd}[2K\" is")
-  })
+  ran = run_on(rules + "\nhold A\u{1b}[2K", header + rows)
+  expect ran.stdout.contains("\nWarning: the hold \"A\u{fffd}[2K\" is")
 }
 
 test "a bad command line or an unreadable file exits with 2" with scenarios {
-  with_tool(() => {
+  with_files(rules, header + rows, () => {
     expect run_command("rules x")
       == CommandResult { exit_code: 2, stderr: "retain: \"x\": no such file or folder\n" }
     expect run_command("rules").exit_code == 2
@@ -131,7 +136,7 @@ test "a bad command line or an unreadable file exits with 2" with scenarios {
 }
 
 test "a reader that goes away ends the tool with 141" with scenarios {
-  with_tool(() => {
+  with_files(rules, header + rows, () => {
     process = start_command("rules records")
     process.close_output()
     expect process.wait_for_exit(1m) == 141
@@ -139,25 +144,8 @@ test "a reader that goes away ends the tool with 141" with scenarios {
 }
 
 fn expect_to_match_model(rule: model.Rule, case: model.Case) {
-  var source = "fiscal year ends {case.fiscal_year.text}\nrule R: keep until {rule.text()}\n"
-  for event in model.Event.all { source += "event {event.title}\n" }
-
-  var holds = ""
-  for index, hold in case.holds {
-    if hold is not :absent { holds += "{model.hold_names[index]};" }
-    if hold is :open { source += "hold {model.hold_names[index]}\n" }
-    if hold is :lifted(when) {
-      source += "hold {model.hold_names[index]}: lifted {model.text(when.date)}\n"
-    }
-  }
-
-  dates = case.events.map(event => event.map(cell => cell.text()) else "").join(",")
-  with_tool(() => {
-    write_file("rules", source)
-    write_file("records", "record,rule,opened,contract ends,audit,holds\nA,R,{dates},\"{holds}\"\n")
-    output = run_command("rules records --today {model.text(case.today.date)}").stdout
-    expect output.cut_text("As of").0 == "A: {case.verdict(rule)}\n" + case.reasoning("R", rule)
-  })
+  ran = run_on(case.rules_text(rule), case.records_text(), "--today {model.text(case.today.date)}")
+  expect ran.stdout.cut_text("As of").0 == "A: {case.verdict(rule)}\n" + case.reasoning("R", rule)
 }
 
 test "a verdict matches the model's" (rule: model.Rule, case: model.Case) with scenarios {
@@ -184,14 +172,10 @@ test "the marks in nested earlier-of clauses match the model's" (
 
 fn expect_whole_report(office: Office, seed: u32, is_brief: Bool) {
   files = office.files(seed)
-  with_tool(() => {
-    write_file("rules", files.rules.contents())
-    write_file("records", files.records.contents())
-    options = "--today {model.text(office.today.date)}{if is_brief { " --brief" } else { "" }}"
-    expect run_command("rules records {options}") == CommandResult {
-      stdout: office.report(files.rules, is_brief),
-      stderr: office.warnings(files.rules),
-    }
+  options = "--today {model.text(office.today.date)}{if is_brief { " --brief" } else { "" }}"
+  expect_run(files.rules.contents(), files.records.contents(), options, CommandResult {
+    stdout: office.report(files.rules, is_brief),
+    stderr: office.warnings(files.rules),
   })
 }
 
@@ -242,12 +226,8 @@ test "any misspelled name points to its line, and nothing is cleared" (
   draft.rewrite(mention, typo)
 
   message = "unknown {mention.kind} \"{typo}\". Did you mean \"{mention.name}\"?"
-  with_tool(() => {
-    write_file("rules", files.rules.contents())
-    write_file("records", files.records.contents())
-    expect run_command("rules records")
-      == CommandResult { exit_code: 1, stderr: "{file_name}:{mention.line}: {message}\n" }
-  })
+  error = "{file_name}:{mention.line}: {message}"
+  expect_mistake(files.rules.contents(), files.records.contents(), error)
 }
 
 // Changes one byte of the text, or drops it.
@@ -282,43 +262,33 @@ test "no slip of one byte in either file clears the record that's on hold" (
   }
 }
 
-const letters = "event created\nrule Letters: keep until 7 years after created\n"
-
-fn expect_run(rules_text: Str, records_text: Str, options: Str, expected: CommandResult) {
-  with_tool(() => {
-    write_file("rules", rules_text)
-    write_file("records", records_text)
-    expect run_command("rules records {options}") == expected
-  })
-}
-
-const brief_today = "--today 2027-01-06 --brief"
-
 test "an event before 1901 is a mistake" with scenarios {
   date = each("0217-03-01", "0001-01-01", "1899-12-30", "1900-01-01", "1900-12-31")
-  listed = "record,rule,created\nL-1,Letters,2017-03-01\nL-2,Letters,{date}\n"
-  expect_run(letters, listed, brief_today, CommandResult {
-    exit_code: 1,
-    stderr: "records:3: expected a date from 1901-01-01 on or a blank for \"created\", but found \"{date}\"\n",
-  })
+  listed = "record,rule,created\nL-1,Files,2017-03-01\nL-2,Files,{date}\n"
+  expect_mistake(
+    boxes,
+    listed,
+    "records:3: expected a date from 1901-01-01 on or a blank for \"created\", but found \"{date}\"",
+  )
 }
 
 test "a lifting before 1901 is a mistake" with scenarios {
-  listed = "record,rule,created,holds\nL-1,Letters,2010-03-01,Tax inquiry\n"
-  expect_run(letters + "hold Tax inquiry: lifted 0227-03-01\n", listed, brief_today, CommandResult {
-    exit_code: 1,
-    stderr: "rules:3: expected a date from 1901-01-01 on, but found \"0227-03-01\"\n",
-  })
+  listed = "record,rule,created,holds\nL-1,Files,2010-03-01,Tax inquiry\n"
+  expect_mistake(
+    boxes + "hold Tax inquiry: lifted 0227-03-01\n",
+    listed,
+    "rules:3: expected a date from 1901-01-01 on, but found \"0227-03-01\"",
+  )
 }
 
 test "1901-01-01 is believed, and an ignored column or --today can be older" with scenarios {
-  listed = "record,rule,created,# scanned\nL-1,Letters,1901-01-01,1899-12-30\n"
-  expect_run(letters, listed, brief_today, CommandResult {
+  listed = "record,rule,created,# scanned\nL-1,Files,1901-01-01,1899-12-30\n"
+  expect_run(boxes, listed, brief_today, CommandResult {
     stdout: "L-1: DESTROY. Disposal date: 1908-01-02.\n"
       + "As of 2027-01-06: 1 to destroy, 0 to keep, 0 waiting, 0 on hold.\n",
   })
 
-  expect_run(letters, listed, "--today 1800-01-01 --brief", CommandResult {
+  expect_run(boxes, listed, "--today 1800-01-01 --brief", CommandResult {
     stdout: "L-1: WAITING for \"created\". Soonest disposal date: 1807-01-02.\n"
       + "As of 1800-01-01: 0 to destroy, 0 to keep, 1 waiting, 0 on hold.\n",
   })
@@ -336,21 +306,16 @@ test "a date in either file is refused just if it's before 1901" (
   year = each(drawn_year, 1900, 1901)
   date = model.text((year, month, min(day, time.days_in_month(year, month))))
   dates = DatePlace.all.map(other => if other == place { date } else { "2010-03-01" })
-  with_tool(() => {
-    write_file(
-      "rules",
-      letters + "event read\nhold A: lifted {dates[2]}\nhold B:\n  lifted\n  {dates[3]}",
-    )
-    write_file("records", "record,rule,created,read,holds\nL-1,Letters,{dates[0]},{dates[1]},A")
-    ran = run_command("rules records {brief_today}")
-    if year >= 1901 {
-      expect ran.exit_code == 0 and ran.stdout.starts_with("L-1: ")
-    } else {
-      line = ["records:2: ", "records:2: ", "rules:4: ", "rules:7: "][Int(place)]
-      expect (ran.exit_code, ran.stdout) == (1, "")
-      expect ran.stderr.starts_with(line) and ran.stderr.contains("from 1901-01-01")
-    }
-  })
+  source = boxes + "event read\nhold A: lifted {dates[2]}\nhold B:\n  lifted\n  {dates[3]}"
+  listed = "record,rule,created,read,holds\nL-1,Files,{dates[0]},{dates[1]},A"
+  ran = run_on(source, listed, brief_today)
+  if year >= 1901 {
+    expect ran.exit_code == 0 and ran.stdout.starts_with("L-1: ")
+  } else {
+    line = ["records:2: ", "records:2: ", "rules:4: ", "rules:7: "][Int(place)]
+    expect (ran.exit_code, ran.stdout) == (1, "")
+    expect ran.stderr.starts_with(line) and ran.stderr.contains("from 1901-01-01")
+  }
 }
 
 const claim_events = "event opened\nevent closed\nevent reviewed\n"
@@ -365,10 +330,7 @@ test "what's left of a commented-out rule doesn't join the rule above" with scen
     # rule Memos: keep until the later of opened
       and 1 year after reviewed
     """
-  expect_run(claim_events + source, one_claim, brief_today, CommandResult {
-    exit_code: 1,
-    stderr: "rules:7: {stray_line}\n",
-  })
+  expect_mistake(claim_events + source, one_claim, "rules:7: {stray_line}")
 }
 
 test "other comments can be inside a rule, and a whole rule can be commented out" with scenarios {
@@ -396,8 +358,8 @@ test "the report warns of each forgotten hold, in the schedule's order" with sce
     """
   listed = """
     record,rule,created,holds
-    L-1,Letters,2010-03-01,
-    L-2,Letters,2010-03-01,Smith v. Acme
+    L-1,Files,2010-03-01,
+    L-2,Files,2010-03-01,Smith v. Acme
     """
   stdout = """
     L-1: DESTROY. Disposal date: 2017-03-02.
@@ -412,14 +374,14 @@ test "the report warns of each forgotten hold, in the schedule's order" with sce
     rules:5: warning: the hold "Acme claim" is in force, but no record names it
 
     """
-  expect_run(letters + holds, listed, brief_today, CommandResult { stdout, stderr })
+  expect_run(boxes + holds, listed, brief_today, CommandResult { stdout, stderr })
 }
 
 test "a forgotten hold comes below the reasoning" with scenarios {
-  listed = "record,rule,created,holds\nL-1,Letters,2010-03-01,\n"
+  listed = "record,rule,created,holds\nL-1,Files,2010-03-01,\n"
   stdout = """
     L-1: DESTROY. Disposal date: 2017-03-02.
-      Rule "Letters" keeps it through:
+      Rule "Files" keeps it through:
       2017-03-01           7 years after
       2010-03-01             created
 
@@ -427,7 +389,7 @@ test "a forgotten hold comes below the reasoning" with scenarios {
     As of 2027-01-06: 1 to destroy, 0 to keep, 0 waiting, 0 on hold.
 
     """
-  expect_run(letters + "hold Smith v. Acme\n", listed, "--today 2027-01-06", CommandResult {
+  expect_run(boxes + "hold Smith v. Acme\n", listed, full_today, CommandResult {
     stdout,
     stderr: "rules:3: warning: the hold \"Smith v. Acme\" is in force, but no record names it\n",
   })
@@ -562,10 +524,7 @@ test "a mistake in a scope or a cell is never a smaller hold" with scenarios {
     ),
     (" created from 2019-12-31 through 2005-01-01", "", "rules:5: the range ends before it starts"),
   )
-  expect_run("{source}{body}\n", listed + row, brief_today, CommandResult {
-    exit_code: 1,
-    stderr: "{error}\n",
-  })
+  expect_mistake("{source}{body}\n", listed + row, error)
 }
 
 test "the reasoning gives the scope that a record is in, or may be in" with scenarios {
@@ -625,10 +584,8 @@ test "the reasoning gives the scope that a record is in, or may be in" with scen
     As of 2027-01-06: 0 to destroy, 0 to keep, 0 waiting, 5 on hold.
 
     """
-  expect_run(source, listed, "--today 2027-01-06", CommandResult { stdout })
+  expect_run(source, listed, full_today, CommandResult { stdout })
 }
-
-const boxes = "event created\nrule Files: keep until 7 years after created\n"
 
 test "a year or a month counts as its last day" with scenarios {
   source = "fiscal year ends June 30\n{boxes}"
@@ -687,37 +644,36 @@ test "a cell that isn't a real day, month or year is a mistake" with scenarios {
     "\u{662}\u{660}",
   )
   listed = "record,rule,created\nE-1,Files,2015-12-31\nE-2,Files,{cell}\n"
-  expect_run(boxes, listed, brief_today, CommandResult {
-    exit_code: 1,
-    stderr: "records:3: expected a date such as 2026-09-30 or a blank for \"created\", but found \"{cell}\"\n",
-  })
+  expect_mistake(
+    boxes,
+    listed,
+    "records:3: expected a date such as 2026-09-30 or a blank for \"created\", but found \"{cell}\"",
+  )
 }
 
 test "a year or a month before 1901 is a mistake" with scenarios {
   cell = each("1900-12", "1900", "0015", "0000", "0000-01")
   listed = "record,rule,created\nE-1,Files,1901-01\nE-2,Files,{cell}\n"
-  expect_run(boxes, listed, brief_today, CommandResult {
-    exit_code: 1,
-    stderr: "records:3: expected a date from 1901-01-01 on or a blank for \"created\", but found \"{cell}\"\n",
-  })
+  expect_mistake(
+    boxes,
+    listed,
+    "records:3: expected a date from 1901-01-01 on or a blank for \"created\", but found \"{cell}\"",
+  )
 }
 
-test "dates in the schedule and --today are still written in full" with scenarios {
+test "dates in the schedule and --today are written in full" with scenarios {
   date = each("2026", "2026-03")
   statement = each(
     "hold Tax inquiry: lifted {date}",
     "scope Tax inquiry: created from {date}\nhold Tax inquiry",
     "scope Tax inquiry: created through {date}\nhold Tax inquiry",
   )
-  with_tool(() => {
-    expect run_command("rules records --today {date}").exit_code == 2
+  expect run_on(boxes, "record,rule\n", "--today {date}").exit_code == 2
 
-    write_file("rules", "{boxes}{statement}\n")
-    write_file("records", "record,rule,created,holds\nE-1,Files,2015,Tax inquiry\n")
-    ran = run_command("rules records {brief_today}")
-    expect (ran.exit_code, ran.stdout) == (1, "")
-    expect ran.stderr.starts_with("rules:3: expected a date")
-  })
+  listed = "record,rule,created,holds\nE-1,Files,2015,Tax inquiry\n"
+  ran = run_on("{boxes}{statement}\n", listed, brief_today)
+  expect (ran.exit_code, ran.stdout) == (1, "")
+  expect ran.stderr.starts_with("rules:3: expected a date")
 }
 
 test "a hold covers a year or a month that's in its range" with scenarios {
@@ -763,14 +719,11 @@ test "a year or a month is outside a range only if all its days are" with scenar
     // This year hasn't ended, so the event hasn't happened.
     ("through 2015-06-30", "2027", unsure),
   )
-  with_tool(() => {
-    write_file("rules", boxes + "hold Acme\nscope Acme: created {range}\n")
-    write_file("records", "record,rule,created,holds\nF-1,Files,{cell},\n")
-    stdout = run_command("rules records --today 2027-01-06").stdout
-    expect stdout.contains(expected)
-    expect stdout.starts_with("F-1: ON HOLD.") == (expected != outside)
-    expect stdout.contains("Warning: ") == (expected == outside)
-  })
+  source = boxes + "hold Acme\nscope Acme: created {range}\n"
+  stdout = run_on(source, "record,rule,created,holds\nF-1,Files,{cell},\n", full_today).stdout
+  expect stdout.contains(expected)
+  expect stdout.starts_with("F-1: ON HOLD.") == (expected != outside)
+  expect stdout.contains("Warning: ") == (expected == outside)
 }
 
 test "the reasoning says which dates were filled out" with scenarios {
@@ -800,7 +753,7 @@ test "the reasoning says which dates were filled out" with scenarios {
     As of 2027-01-06: 2 to destroy, 0 to keep, 0 waiting, 0 on hold.
 
     """
-  expect_run(source, listed, "--today 2027-01-06", CommandResult { stdout })
+  expect_run(source, listed, full_today, CommandResult { stdout })
 }
 
 test "a year or a month hasn't happened until its last day" with scenarios {
@@ -845,10 +798,7 @@ test "a number sign doesn't drop the rest of a rule" with scenarios {
       keep until the later of created and audit #2 and closed
     """
   listed = "record,rule,created,audit,closed\nA,Audits,2010,2011,\n"
-  expect_run(source, listed, brief_today, CommandResult {
-    exit_code: 1,
-    stderr: "rules:5: {number_sign}\n",
-  })
+  expect_mistake(source, listed, "rules:5: {number_sign}")
 }
 
 test "a number sign doesn't send a scope to another hold" with scenarios {
@@ -858,10 +808,7 @@ test "a number sign doesn't send a scope to another hold" with scenarios {
       all records
     """
   listed = "record,rule,created,holds\nA,Files,2010,\n"
-  expect_run(boxes + source, listed, brief_today, CommandResult {
-    exit_code: 1,
-    stderr: "rules:4: {number_sign}\n",
-  })
+  expect_mistake(boxes + source, listed, "rules:4: {number_sign}")
 }
 
 test "a comment's text and the records can have number signs" with scenarios {
@@ -888,10 +835,7 @@ test "ditto marks don't join two rows" with scenarios {
     A,Files,2010,",Smith
     B,Files,2010,",
     """
-  expect_run(boxes + "hold Smith\n", listed, brief_today, CommandResult {
-    exit_code: 1,
-    stderr: "records:3: {hidden_row}\n",
-  })
+  expect_mistake(boxes + "hold Smith\n", listed, "records:3: {hidden_row}")
 }
 
 const departments = """
@@ -907,10 +851,7 @@ test "two values on two lines aren't read as a third" with scenarios {
     A,Files,2010,"Legal
     Operations",
     """
-  expect_run(boxes + departments, listed, brief_today, CommandResult {
-    exit_code: 1,
-    stderr: "records:3: \"Legal Operations\" {use_semicolons}\n",
-  })
+  expect_mistake(boxes + departments, listed, "records:3: \"Legal Operations\" {use_semicolons}")
 }
 
 test "two holds on two lines aren't read as a third" with scenarios {
@@ -921,10 +862,7 @@ test "two holds on two lines aren't read as a third" with scenarios {
     A,Files,2010,"Smith
     Tax audit"
     """
-  expect_run(boxes + holds, listed, brief_today, CommandResult {
-    exit_code: 1,
-    stderr: "records:3: \"Smith Tax audit\" {use_semicolons}\n",
-  })
+  expect_mistake(boxes + holds, listed, "records:3: \"Smith Tax audit\" {use_semicolons}")
 }
 
 test "a list with semicolons, or a note with few commas, can be on two lines" with scenarios {
@@ -977,5 +915,5 @@ test "nothing could come first inside a branch that can't come sooner" with scen
 
     """
   listed = "record,rule,a\nA,R,2020\nB,R,\n"
-  expect_run(source, listed, "--today 2027-01-06", CommandResult { stdout })
+  expect_run(source, listed, full_today, CommandResult { stdout })
 }

@@ -132,6 +132,32 @@ pub type HoldState = absent | open | lifted(When)
 
 pub data Case { fiscal_year: FiscalYear, today: When, events: [Cell?; 3], holds: [HoldState; 2] }
 
+// A schedule in which R is the rule.
+pub fn Case.rules_text(self, rule: Rule) -> Text {
+  var source = "fiscal year ends {@fiscal_year.text}\nrule R: keep until {rule.text()}\n"
+  for event in Event.all { source += "event {event.title}\n" }
+  for index, hold in @holds {
+    match hold {
+      :absent => {}
+      :open => source += "hold {hold_names[index]}\n"
+      :lifted(when) => source += "hold {hold_names[index]}: lifted {text(when.date)}\n"
+    }
+  }
+
+  source
+}
+
+// A file with one record, A, which has that rule and names each of the holds.
+pub fn Case.records_text(self) -> Text {
+  var holds = ""
+  for index, hold in @holds {
+    if hold is not :absent { holds += "{hold_names[index]};" }
+  }
+
+  dates = @events.map(event => event.map(cell => cell.text()) else "").join(",")
+  "record,rule,opened,contract ends,audit,holds\nA,R,{dates},\"{holds}\"\n"
+}
+
 // A hold in its place among a record's holds, and what the reasoning says below it.
 pub data Listing { hold: Int, note: Text = "" }
 

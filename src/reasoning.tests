@@ -45,16 +45,13 @@ test "cutoffs, month ends and holds are shown" {
 
 test "nothing could come first for a record that has a disposal date" (
   branches: [model.Rule; 3],
-  case: model.Case,
+  drawn: model.Case,
 ) {
   inner = model.Rule.earlier(branches[1], branches[2], none)
   rule = each(branches[0], model.Rule.earlier(branches[0], inner, none))
-  var source = "fiscal year ends {case.fiscal_year.text}\nrule R: keep until {rule.text()}\n"
-  for event in model.Event.all { source += "event {event.title}\n" }
-
-  policy = schedule.parse(source)
-  cells = case.events.map(event => event.map(cell => cell.text()) else "").join(",")
-  record = records.parse("record,rule,opened,contract ends,audit\nA,R,{cells}", policy)[0]
+  case = model.Case { ..drawn, holds: [:absent, :absent] }
+  policy = schedule.parse(case.rules_text(rule))
+  record = records.parse(case.records_text(), policy)[0]
   today = day(model.text(case.today.date))
   if disposal.decide(record.rule.clause, record.dates, [], today) is :destroy(_) | :keep(_) {
     expect not lines(record, [], policy, today).any(line => line.contains("could come first"))
