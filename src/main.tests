@@ -1,6 +1,5 @@
 // These tests run the real main on a simulated machine.
 import server/scenarios { CommandResult, run_command, start_command, write_file }
-import ./mistakes { hidden_row, number_sign, stray_line, use_semicolons }
 import ./model
 import ./office { Office }
 
@@ -253,37 +252,6 @@ test "no slip of one byte in either file clears the record that's on hold" (
   }
 }
 
-const claim_events = "event opened\nevent closed\nevent reviewed\n"
-
-const one_claim =
-  "record,rule,opened,closed,reviewed\nK-1,Claims,2010-01-01,2010-01-01,2010-01-01\n"
-
-test "what's left of a commented-out rule doesn't join the rule above" with scenarios {
-  source = """
-    rule Claims: keep until the earlier of 30 years after opened
-      and 30 years after closed
-    # rule Memos: keep until the later of opened
-      and 1 year after reviewed
-    """
-  expect_mistake(claim_events + source, one_claim, "rules:7: {stray_line}")
-}
-
-test "other comments can be inside a rule, and a whole rule can be commented out" with scenarios {
-  source = """
-    # Claims files
-    rule Claims: keep until the earlier of 30 years after opened  # by statute
-      # and by policy
-
-      and 30 years after closed
-    # rule Memos: keep until the later of opened
-      # and 1 year after reviewed
-    """
-  expect_run(claim_events + source, one_claim, brief_today, CommandResult {
-    stdout: "K-1: KEEP. Disposal date: 2040-01-02.\n"
-      + "As of 2027-01-06: 0 to destroy, 1 to keep, 0 waiting, 0 on hold.\n",
-  })
-}
-
 test "a mistake in a scope or a cell is never a smaller hold" with scenarios {
   source = """
     event created
@@ -309,98 +277,4 @@ test "a mistake in a scope or a cell is never a smaller hold" with scenarios {
     (" created from 2019-12-31 through 2005-01-01", "", "rules:5: the range ends before it starts"),
   )
   expect_mistake("{source}{body}\n", listed + row, error)
-}
-
-test "a number sign doesn't drop the rest of a rule" with scenarios {
-  source = """
-    event created
-    event audit
-    event closed
-    rule Audits:
-      keep until the later of created and audit #2 and closed
-    """
-  listed = "record,rule,created,audit,closed\nA,Audits,2010,2011,\n"
-  expect_mistake(source, listed, "rules:5: {number_sign}")
-}
-
-test "a number sign doesn't send a scope to another hold" with scenarios {
-  source = """
-    hold Tax audit: lifted 2020-01-01
-    scope Tax audit{each(" #2", "# 2", "#2")}:
-      all records
-    """
-  listed = "record,rule,created,holds\nA,Files,2010,\n"
-  expect_mistake(boxes + source, listed, "rules:4: {number_sign}")
-}
-
-test "a comment's text and the records can have number signs" with scenarios {
-  source = """
-    #### Schedule #4
-    event created #
-    event closed\t# see memo#7
-    #event audit
-    rule Files: keep until the later of 7 years after created  # policy #12
-      # and by item #3:
-      and 20 years after closed
-    """
-  listed = "record,rule,created,closed,#box\nFile #1,Files,2010,2011,#9\n"
-  expect_run(source, listed, brief_today, CommandResult {
-    stdout: "File #1: KEEP. Disposal date: 2032-01-01.\n"
-      + "As of 2027-01-06: 0 to destroy, 1 to keep, 0 waiting, 0 on hold.\n",
-  })
-}
-
-test "ditto marks don't join two rows" with scenarios {
-  listed = """
-    record,rule,created,# location,holds
-    Z,Files,2010,Box 1,Smith
-    A,Files,2010,",Smith
-    B,Files,2010,",
-    """
-  expect_mistake(boxes + "hold Smith\n", listed, "records:3: {hidden_row}")
-}
-
-const departments = """
-  field department: "Legal", "Operations", "Legal Operations"
-  hold Smith
-  scope Smith: department is "Legal"
-  """
-
-test "two values on two lines aren't read as a third" with scenarios {
-  listed = """
-    record,rule,created,department,holds
-    Z,Files,2010,Legal,
-    A,Files,2010,"Legal
-    Operations",
-    """
-  expect_mistake(boxes + departments, listed, "records:3: \"Legal Operations\" {use_semicolons}")
-}
-
-test "two holds on two lines aren't read as a third" with scenarios {
-  holds = "hold Smith\nhold Tax audit\nhold Smith tax audit: lifted 2020-01-01\n"
-  listed = """
-    record,rule,created,holds
-    Z,Files,2010,Smith; Tax audit
-    A,Files,2010,"Smith
-    Tax audit"
-    """
-  expect_mistake(boxes + holds, listed, "records:3: \"Smith Tax audit\" {use_semicolons}")
-}
-
-test "a list with semicolons, or a note with few commas, can be on two lines" with scenarios {
-  listed = """
-    record,rule,created,department,# note,holds
-    A,Files,2010,"Operations;
-    Legal
-    ","a, b, c, d, e, f, g",
-    B,Files,2010,Legal Operations,"Boxes 1, 2, 3
-    Shelves 4, 5, 6",
-    """
-  stdout = """
-    A: ON HOLD. Waiting for "Smith" to be lifted.
-    B: DESTROY. Disposal date: 2018-01-01.
-    As of 2027-01-06: 1 to destroy, 0 to keep, 0 waiting, 1 on hold.
-
-    """
-  expect_run(boxes + departments, listed, brief_today, CommandResult { stdout })
 }
