@@ -1,7 +1,6 @@
-// These tests run the real main on a simulated machine.
+// These tests run the real main on a simulated machine. Those here are about the command as a
+// whole, and tests/ has a file for each group of rules, which uses the helpers below.
 import server/scenarios { CommandResult, run_command, start_command, write_file }
-import ./model
-import ./office { Office }
 
 const rules = """
   fiscal year ends June 30
@@ -133,93 +132,6 @@ test "a reader that goes away ends the tool with 141" with scenarios {
   })
 }
 
-fn expect_to_match_model(rule: model.Rule, case: model.Case) {
-  ran = run_on(case.rules_text(rule), case.records_text(), "--today {model.text(case.today.date)}")
-  expect ran.stdout.cut_text("As of").0 == "A: {case.verdict(rule)}\n" + case.reasoning("R", rule)
-}
-
-test "a verdict matches the model's" (rule: model.Rule, case: model.Case) with scenarios {
-  expect_to_match_model(rule, case)
-}
-
-// Most generated cases have a hold, which hides what the rule came to.
-test "a verdict with no holds matches the model's" (rule: model.Rule, case: model.Case)
-    with scenarios {
-  expect_to_match_model(rule, model.Case { ..case, holds: [:absent, :absent] })
-}
-
-// Few generated rules have an earlier-of clause deep inside another.
-test "the marks in nested earlier-of clauses match the model's" (
-  branches: [model.Rule; 4],
-  case: model.Case,
-) with scenarios {
-  [a, b, c, d] = branches
-  inner = model.Rule.earlier(b, c, none)
-  middle: model.Rule =
-    each(inner, :cutoff(:years(1, inner)), :later(d, inner, none), :earlier(d, inner, none))
-  expect_to_match_model(:earlier(middle, a, inner), case)
-}
-
-fn expect_whole_report(office: Office, seed: u32, is_brief: Bool) {
-  files = office.files(seed)
-  options = "--today {model.text(office.today.date)}{if is_brief { " --brief" } else { "" }}"
-  expect_run(files.rules.contents(), files.records.contents(), options, CommandResult {
-    stdout: office.report(files.rules, is_brief),
-    stderr: office.warnings(files.rules),
-  })
-}
-
-test "the whole report matches the model's, however the files are laid out" (
-  office: Office,
-  seed: u32,
-  is_brief: Bool,
-) with scenarios {
-  expect_whole_report(office, seed, is_brief)
-}
-
-// A scope puts many records on hold, which hides their dates.
-test "the whole report matches the model's, with no scopes" (
-  office: Office,
-  seed: u32,
-  is_brief: Bool,
-) with scenarios {
-  expect_whole_report(Office { ..office, scopes: [] }, seed, is_brief)
-}
-
-type Slip = added | dropped | changed | swapped
-
-fn misspelled(name: Str, slip: Slip, position: u8) -> Text {
-  at = Int(position) % (name.size - 1)
-  (before, first, second, rest) =
-    (name[..at], name[at..at + 1], name[at + 1..at + 2], name[at + 2..])
-  match slip {
-    :added => "{before}{first}z{second}{rest}"
-    :dropped => "{before}{first}{rest}"
-    :changed => "{before}z{second}{rest}"
-    :swapped => "{before}{second}{first}{rest}"
-  }
-}
-
-test "any misspelled name points to its line, and nothing is cleared" (
-  office: Office,
-  seed: u32,
-  is_in_rules: Bool,
-  which: u16,
-  slip: Slip,
-  position: u8,
-) with scenarios {
-  var files = office.files(seed)
-  file_name = if is_in_rules or office.records.is_empty() { "rules" } else { "records" }
-  edit draft = if file_name == "rules" { files.rules } else { files.records }
-  mention = draft.mentions[Int(which) % draft.mentions.size]
-  typo = misspelled(mention.name, slip, position)
-  draft.rewrite(mention, typo)
-
-  message = "unknown {mention.kind} \"{typo}\". Did you mean \"{mention.name}\"?"
-  error = "{file_name}:{mention.line}: {message}"
-  expect_mistake(files.rules.contents(), files.records.contents(), error)
-}
-
 // Changes one byte of the text, or drops it.
 fn damaged(text: Str, position: u16, new_byte: u8?) -> Text {
   var bytes = copy text.bytes
@@ -250,31 +162,4 @@ test "no slip of one byte in either file clears the record that's on hold" (
       expect disposal.decide(record.rule.clause, record.dates, record.holds, today) == :held
     }
   }
-}
-
-test "a mistake in a scope or a cell is never a smaller hold" with scenarios {
-  source = """
-    event created
-    field department: "Sales", "Legal"
-    rule Files: keep until 5 years after created
-    hold Smith v. Acme
-    scope Smith v. Acme:
-    """
-  listed = "record,rule,created,department,holds\nE-1,Files,2010-03-01,Sales,\n"
-  misspelling = `unknown department value "Slaes". Did you mean "Sales"?`
-  (body, row, error) = each(
-    (
-      "\n  created from 2005-01-01\n  and department is \"Legal\" or \"Slaes\"",
-      "",
-      "rules:7: {misspelling}",
-    ),
-    (` department is "Sales"`, "E-2,Files,2010-03-01,Legal; Slaes,\n", "records:3: {misspelling}"),
-    (
-      " department is \"Sales\"\n  and department is \"Legal\"",
-      "",
-      `rules:6: the scope already has a condition on "department"`,
-    ),
-    (" created from 2019-12-31 through 2005-01-01", "", "rules:5: the range ends before it starts"),
-  )
-  expect_mistake("{source}{body}\n", listed + row, error)
 }

@@ -1,0 +1,65 @@
+// The command on names that are misspelled, or are given to two records.
+import server/scenarios
+import ../main { expect_mistake }
+import ../office { Office }
+
+test "a mistake in a scope or a cell is never a smaller hold" with scenarios {
+  source = """
+    event created
+    field department: "Sales", "Legal"
+    rule Files: keep until 5 years after created
+    hold Smith v. Acme
+    scope Smith v. Acme:
+    """
+  listed = "record,rule,created,department,holds\nE-1,Files,2010-03-01,Sales,\n"
+  misspelling = `unknown department value "Slaes". Did you mean "Sales"?`
+  (body, row, error) = each(
+    (
+      "\n  created from 2005-01-01\n  and department is \"Legal\" or \"Slaes\"",
+      "",
+      "rules:7: {misspelling}",
+    ),
+    (` department is "Sales"`, "E-2,Files,2010-03-01,Legal; Slaes,\n", "records:3: {misspelling}"),
+    (
+      " department is \"Sales\"\n  and department is \"Legal\"",
+      "",
+      `rules:6: the scope already has a condition on "department"`,
+    ),
+    (" created from 2019-12-31 through 2005-01-01", "", "rules:5: the range ends before it starts"),
+  )
+  expect_mistake("{source}{body}\n", listed + row, error)
+}
+
+type Slip = added | dropped | changed | swapped
+
+fn misspelled(name: Str, slip: Slip, position: u8) -> Text {
+  at = Int(position) % (name.size - 1)
+  (before, first, second, rest) =
+    (name[..at], name[at..at + 1], name[at + 1..at + 2], name[at + 2..])
+  match slip {
+    :added => "{before}{first}z{second}{rest}"
+    :dropped => "{before}{first}{rest}"
+    :changed => "{before}z{second}{rest}"
+    :swapped => "{before}{second}{first}{rest}"
+  }
+}
+
+test "any misspelled name points to its line, and nothing is cleared" (
+  office: Office,
+  seed: u32,
+  is_in_rules: Bool,
+  which: u16,
+  slip: Slip,
+  position: u8,
+) with scenarios {
+  var files = office.files(seed)
+  file_name = if is_in_rules or office.records.is_empty() { "rules" } else { "records" }
+  edit draft = if file_name == "rules" { files.rules } else { files.records }
+  mention = draft.mentions[Int(which) % draft.mentions.size]
+  typo = misspelled(mention.name, slip, position)
+  draft.rewrite(mention, typo)
+
+  message = "unknown {mention.kind} \"{typo}\". Did you mean \"{mention.name}\"?"
+  error = "{file_name}:{mention.line}: {message}"
+  expect_mistake(files.rules.contents(), files.records.contents(), error)
+}
