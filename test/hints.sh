@@ -1,6 +1,6 @@
 #!/bin/sh
-# A hundred different mistakes among 100,000 declared names have to be refused in seconds, with the
-# right hints, in each place that can name something.
+# A hundred mistakes among 100,000 declared names have to be refused in seconds, with the right
+# hints, in each place that can name something.
 set -eu
 
 failed=0
@@ -55,6 +55,12 @@ expect_hints_in_schedule hold holds 'scope &: all records'
 expect_hints_in_schedule rule rules 'scope H: rule is "&"'
 expect_hints_in_schedule field fields 'scope H: & is "x"'
 expect_hints_in_schedule 'who value' values 'scope H: who is "&"'
+
+# The same typo in every row.
+seq 100 | sed 's/.*/firstnane.surname7@corp.example.com/' > typos
+each_typo '"&". Did you mean "firstname.surname7@corp.example.com"?' > expected
+rows record,rule,holds,who '&,R,,&' > repeats
+expect_hints 'who value' values repeats
 
 # Names with the same letters that are near to none, so a search never narrows.
 seq 99900 99999 | sed 's/.*/corp.example.com@&surname.firstname/' > typos

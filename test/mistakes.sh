@@ -42,13 +42,3 @@ expect_mistakes 30000 events renumbered
 # One very long name.
 { echo record,rule,holds; printf R,; numbered '& accounts payable ledgers' | tr '\n' ' '; echo ,; } > long
 expect_mistakes 1 rules long
-
-# One typo in a hundred rows, for a field with very many values.
-awk 'BEGIN {
-  printf "event a\nrule Files: keep until a\nfield custodian"
-  for (i = 0; i < 100000; i++) printf "%s\n  \"firstname.surname%d@corp.example.com\"", i ? "," : ":", i
-  print ""
-}' > staff
-{ echo record,rule,custodian; seq 100 | sed 's/.*/R&,Files,firstnane.surname7@corp.example.com/'; } > typo
-expect_mistakes 100 staff typo
-[ "$(grep -cF 'Did you mean "firstname.surname7@corp.example.com"?' err)" = 100 ]
