@@ -56,6 +56,11 @@ test "a number sign doesn't send a scope to another hold" with scenarios {
   expect_mistake(boxes + source, listed, "rules:4: {number_sign}")
 }
 
+test "a number sign that touches a keyword is blamed, and not the keyword" with scenarios {
+  source = boxes + "field department: \"Sales\", \"Legal\"\nhold#2\n"
+  expect_mistake(source, "record,rule,created,holds\nA,Files,2010,\n", "rules:4: {number_sign}")
+}
+
 test "a comment's text and the records can have number signs" with scenarios {
   source = """
     #### Schedule #4

@@ -1,7 +1,39 @@
 // The command on names that are misspelled, or are given to two records.
 import server/scenarios
-import ../main { expect_mistake }
+import ../main { boxes, expect_mistake }
 import ../office { Office }
+
+test "a misspelled event points to its own line of a rule" with scenarios {
+  source = """
+    event closed
+    event audit
+    rule Files: keep until the later of
+      7 years after closed and
+      2 years after the adit
+    """
+  listed = "record,rule,closed\nA,Files,2010\n"
+  expect_mistake(source, listed, `rules:5: unknown event "adit". Did you mean "audit"?`)
+}
+
+const departments = boxes + "field department: \"Sales\", \"Legal\"\n"
+
+test "the hint for a title can be a field" with scenarios {
+  listed = "record,rule,created,deparment\nA,Files,2010,Sales\n"
+  error = `records:1: unknown event or field "deparment". Did you mean "department"?`
+  expect_mistake(departments, listed, error)
+}
+
+test "the hint for a scope's field can be the word rule" with scenarios {
+  source = departments + "hold Tax\nscope Tax: rules is \"Files\"\n"
+  listed = "record,rule,created,holds\nA,Files,2010,\n"
+  expect_mistake(source, listed, `rules:5: unknown field "rules". Did you mean "rule"?`)
+}
+
+test "case and spacing don't give a held record a second row" with scenarios {
+  listed = "record,rule,created,holds\nBox 1,Files,2010,Tax\n,,,\nBOX  1,Files,2010,\n"
+  error = `records:4: the record "BOX 1" is already on line 2`
+  expect_mistake(departments + "hold Tax\n", listed, error)
+}
 
 test "a mistake in a scope or a cell is never a smaller hold" with scenarios {
   source = """

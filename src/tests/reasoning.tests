@@ -126,3 +126,41 @@ test "the reasoning gives the scope that a record is in, or may be in" with scen
     """
   expect_run(source, listed, full_today, CommandResult { stdout })
 }
+
+test "the reasoning lists each hold once, with the row's first" with scenarios {
+  source = """
+    event created
+    field department: "Sales", "Legal"
+    rule Files: keep until 7 years after created
+    hold Merger: lifted 2026-03-31
+    hold Tax: lifted 2027-01-06
+    scope Merger: department is "Legal"
+    """
+  listed = """
+    ,,,,
+    record,rule,created,department,holds
+    A,Files,2010-03-01,Legal; legal,Tax;;TAX
+
+    B,Files,2010-03-01,;,;
+    """
+  stdout = """
+    A: ON HOLD. Waiting for "Tax" to be lifted.
+      Rule "Files" keeps it through:
+      2017-03-01           7 years after
+      2010-03-01             created
+      Hold "Tax" is in force through 2027-01-06.
+      Hold "Merger" was lifted on 2026-03-31.
+        In the scope on line 6.
+
+    B: DESTROY. Disposal date: 2026-04-01.
+      Rule "Files" keeps it through:
+      2017-03-01           7 years after
+      2010-03-01             created
+      Hold "Merger" was lifted on 2026-03-31.
+        May be in the scope on line 6. Not known: "department".
+
+    As of 2027-01-06: 1 to destroy, 0 to keep, 0 waiting, 1 on hold.
+
+    """
+  expect_run(source, listed, full_today, CommandResult { stdout })
+}
