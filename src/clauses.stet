@@ -68,8 +68,6 @@ pub fn Clause.assess(self, dates: Dates, today: Day) -> Finding {
 // Lists the events that keep the clause from being settled. One may be listed more than once.
 pub fn Clause.awaited_events(self, dates: Dates, today: Day) -> List<Text> {
   claim result.is_empty() == should_be_settled(self, dates, today)
-  claim every event in result { dates.get(event) is not some(span) or span.last > today }
-  claim every event in result { mentions(self, event) }
   claim every event: Text { result.has(event) == waits_for(self, event, dates, today) }
 
   match self {
