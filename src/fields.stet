@@ -30,7 +30,7 @@ spec fn are_numbered(listed: [Quoted], values: Names<Size>) -> Bool {
 pub fn read_field(name: Str, take words: Words) -> Field {
   claim if succeeds { result.name == name and result.is_declared_by(words) }
 
-  var values = names.declaring<Size>("{name} value")
+  var values = names.declaring<Size>(:value(name))
   listed = words.read_list(",", "a value")
   for number, value in listed {
     invariant are_numbered(listed[..number], values)

@@ -3,7 +3,7 @@ import ./mistakes { errors, refusal }
 const june = YearEnd { month: 6, day: 30 }
 
 fn declared_events() -> Names<Text> {
-  var events = names.declaring<Text>("event")
+  var events = names.declaring<Text>(:event)
   for name in ["a", "b", "c", "contract ends", "audit", "30 day notice"] {
     events.declare(name, 1, name)
   }

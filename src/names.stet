@@ -1,6 +1,5 @@
 // Declared names, such as events and holds, which match whatever their case and spacing.
 import unicode
-import ./edits { Pattern, Word }
 import ./problems { Problem, UnknownName }
 
 spec fn without_spaces(text: Str) -> [Char] {
@@ -43,17 +42,33 @@ pub fn key(name: Str) -> Text {
   unicode.name_key(tidy(visible))
 }
 
+// What a name stands for. A column's title is an `event_or_field`, once the schedule has a field.
+pub type Kind = event | field | event_or_field | value(field: Text) | hold | rule | record
+
+// What a message calls it.
+fn Kind.noun(self) -> Text {
+  match self {
+    :event => "event"
+    :field => "field"
+    :event_or_field => "event or field"
+    :value(field) => "{field} value"
+    :hold => "hold"
+    :rule => "rule"
+    :record => "record"
+  }
+}
+
 pub data Entry<T> { name: Text, line: Int, value: T }
 
-// The declarations of one kind, such as "event".
-pub type Names<T> { kind: Text, by_key: Map<Text, Entry<T>> }
+// The declarations of one kind.
+pub type Names<T> { kind: Kind, by_key: Map<Text, Entry<T>> }
 
 pub spec fn Names.at_key(self, wanted: Text) -> T? { @by_key.get(wanted)?.value }
 
 // What the name was declared as, if it was.
 pub spec fn Names.meaning(self, name: Str) -> T? { @at_key(key(name)) }
 
-pub fn declaring<T>(kind: Str) -> Names<T> {
+pub fn declaring<T>(take kind: Kind) -> Names<T> {
   claim every wanted: Text { result.at_key(wanted) is none }
 
   Names { kind, by_key: Map() }
@@ -70,11 +85,11 @@ pub fn Names.declare(edit self, name: Str, line: Int, take value: T) {
 
   new_key = key(name)
   if name.is_blank() or new_key.is_empty() {
-    fail Problem { line, message: "the {@kind} needs a name" }
+    fail Problem { line, message: "the {@kind.noun()} needs a name" }
   }
 
   if @by_key.get(new_key) is some(first) {
-    fail Problem { line, message: "the {@kind} \"{name}\" is already on line {first.line}" }
+    fail Problem { line, message: "the {@kind.noun()} \"{name}\" is already on line {first.line}" }
   }
 
   @by_key[new_key] = Entry { name, line, value }
@@ -89,6 +104,11 @@ pub fn Names.is_empty(self) -> Bool {
 pub fn Names.size(self) -> Size { @by_key.size }
 
 pub fn Names.has(self, name: Str) -> Bool { @by_key.has(key(name)) }
+
+pub fn Names.get(self, name: Str) -> read T? {
+  entry = try @by_key.get(key(name))
+  entry.value
+}
 
 // In the order that they were declared.
 pub fn Names.entries<T: Copy>(self) -> List<Entry<T>> { @by_key.values() }
@@ -106,49 +126,9 @@ pub fn Names.find(self, name: Str, line: Int) -> read T {
   fail unknown(@kind, name, line)
 }
 
-pub fn unknown(kind: Str, name: Str, line: Int) -> Problem {
-  Problem { line, message: "unknown {kind} \"{name}\"", unknown: UnknownName { kind, name } }
+pub fn unknown(take kind: Kind, name: Str, line: Int) -> Problem {
+  Problem { line, message: "unknown {kind.noun()} \"{name}\"", unknown: UnknownName { kind, name } }
 }
 
 // In the order that they were declared, and spelled as they were.
 pub fn Names.spellings(self) -> List<Text> { @by_key.map((_, entry) => entry.name) }
-
-// There are none unless these names are of that kind.
-pub fn Names.spellings_of(self, kind: Str) -> List<Text> {
-  if kind == @kind { @spellings() } else { [] }
-}
-
-// Joins what `select` gives for each declaration, in order, without copying them.
-pub fn Names.flat_map<T, U: Owned>(self, select: fn(T) -> List<U>) -> List<U> {
-  var all = List<U>()
-  for _, entry in @by_key { all.append(select(entry.value)) }
-  all
-}
-
-// The names that a hint can suggest. Making one takes longer than searching it.
-pub type Suggestions { all: List<Suggestion> }
-type Suggestion { spelling: Text, word: Word }
-
-pub fn Suggestions.new(spellings: [Text]) -> Suggestions {
-  Suggestions {
-    all: spellings.map(spelling => Suggestion { spelling, word: Word.new(key(spelling)) }),
-  }
-}
-
-// What to add to the message about an unknown name, if it's a near miss of one of these.
-pub fn Suggestions.hint(self, name: Str) -> Text {
-  typed = Word.new(key(name))
-  var most_edits = max(typed.letters.size / 3, 1), hint = ""
-
-  // A runaway cell is longer than any name, and its pattern could be huge.
-  if @all.all(known => known.word.letters.size < typed.letters.size - most_edits) { return hint }
-
-  var pattern = Pattern.new(typed)
-  for known in @all {
-    count = pattern.edits_to(known.word, most_edits) else continue
-    hint = ". Did you mean \"{known.spelling}\"?"
-    most_edits = count - 1  // A tie goes to the first.
-  }
-
-  hint
-}

@@ -1,9 +1,10 @@
 // Mistakes in the user's files.
+import ./names { Kind }
 
 pub data Problem { line: Int, message: Text, unknown: UnknownName? = none }
 
 // A name that was used as a `kind`, such as an event or a hold, and that isn't one.
-pub data UnknownName { kind: Text, name: Text }
+pub data UnknownName { kind: Kind, name: Text }
 
 // All that were found in one file, in order of their lines.
 pub data Problems { all: List<Problem> }

@@ -8,6 +8,7 @@ import ./cells
 import ./clauses { Dates }
 import ./disposal { Hold }
 import ./fields { Values }
+import ./hints { with_hints }
 import ./names
 import ./problems { Problem }
 import ./schedule { FixedColumn, Rule, Schedule }
@@ -36,7 +37,7 @@ pub fn parse(source: Str, policy: Schedule) -> List<Record> {
     []
   }
 
-  problems.fail_if_any(policy.with_hints(found))
+  problems.fail_if_any(with_hints(found, policy))
   records
 }
 
@@ -68,7 +69,7 @@ fn read_rows(source: Str, policy: Schedule, edit found: List<Problem>) -> List<R
   if not found.is_empty() { return records }
 
   // If a record had two rows, one could clear it while the other had it on hold.
-  var ids = names.declaring<Bool>("record")
+  var ids = names.declaring<Bool>(:record)
   while reader.next() {
     invariant steps >= 0
     invariant csv_rows.reading_after(source, steps) is some(file)
@@ -174,9 +175,9 @@ fn column_of(title: Str, line: Int, policy: Schedule) -> Column {
   if title.is_empty() { return :unnamed }
   if title.starts_with("#") { return :comment }
   if FixedColumn.from_name(names.key(title)) is some(fixed) { return :fixed(fixed) }
-  if policy.fields.has(title) { return :field(policy.fields.find(title, line).name) }
+  if policy.fields.get(title) is some(field) { return :field(field.name) }
   if not policy.fields.is_empty() and not policy.events.has(title) {
-    fail names.unknown(schedule.event_or_field, title, line)
+    fail names.unknown(:event_or_field, title, line)
   }
 
   :event(policy.events.find(title, line))

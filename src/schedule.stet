@@ -7,8 +7,9 @@ import ./clauses { Clause }
 import ./disposal { Hold }
 import ./fields { Field }
 import ./grammar
-import ./names { Names, Suggestions }
-import ./problems { Problem, UnknownName }
+import ./hints { with_hints }
+import ./names { Names }
+import ./problems { Problem }
 import ./scopes { Scope }
 import ./statements { Statement, Words }
 
@@ -19,10 +20,10 @@ pub data Rule { name: Text, number: Size, clause: Clause }
 pub type Scopes = Map<Text, List<Scope>>
 
 pub data Schedule {
-  events: Names<Text> = names.declaring<Text>("event"),
-  fields: Names<Field> = names.declaring<Field>("field"),
-  holds: Names<Hold> = names.declaring<Hold>("hold"),
-  rules: Names<Frozen<Rule>> = names.declaring<Frozen<Rule>>("rule"),
+  events: Names<Text> = names.declaring<Text>(:event),
+  fields: Names<Field> = names.declaring<Field>(:field),
+  holds: Names<Hold> = names.declaring<Hold>(:hold),
+  rules: Names<Frozen<Rule>> = names.declaring<Frozen<Rule>>(:rule),
   scopes: Scopes = Map(),
   year_end: YearEnd? = none,
 }
@@ -38,36 +39,6 @@ fn Schedule.vocabulary(self) -> grammar.Vocabulary {
 
 fn Schedule.scope_vocabulary(self) -> scopes.Vocabulary {
   scopes.Vocabulary { events: @events, fields: @fields, rules: @rules }
-}
-
-// Each hint is a search of the schedule, and a file can have a mistake in every row.
-const most_hints = 100
-
-// Suggests what the first few misspelled names were meant to be.
-pub fn Schedule.with_hints(self, take found: List<Problem>) -> List<Problem> {
-  claim result.size == found.size
-
-  var by_kind = Map<Text, Suggestions>()
-  for index in 0..min(found.size, most_hints) {
-    edit problem = found[index]
-    UnknownName { kind, name } = problem.unknown else continue
-    if not by_kind.has(kind) { by_kind[kind] = Suggestions.new(@spellings_of(kind)) }
-    problem.message += by_kind[kind].hint(name)
-  }
-
-  found
-}
-
-// The kind of name that's a column's title, once the schedule has a field.
-pub const event_or_field = "event or field"
-
-// The names that could have been meant by an unknown one of this kind.
-fn Schedule.spellings_of(self, kind: Str) -> List<Text> {
-  if kind == event_or_field { return @events.spellings() + @fields.spellings() }
-  if kind == "field" { return @fields.spellings() + ["rule"] }
-
-  values = @fields.flat_map(field => field.values.spellings_of(kind))
-  @events.spellings_of(kind) + @holds.spellings_of(kind) + @rules.spellings_of(kind) + values
 }
 
 pub fn parse(source: Str) -> Schedule {
@@ -135,7 +106,7 @@ pub fn parse(source: Str) -> Schedule {
   }
 
   // After a bad rule, so would the scopes that name it.
-  problems.fail_if_any(schedule.with_hints(found))
+  problems.fail_if_any(with_hints(found, schedule))
 
   schedule.scopes = schedule.read_scopes(all)
   schedule
@@ -164,7 +135,7 @@ fn Schedule.read_scopes(self, all: [Statement]) -> Scopes {
     by_hold.get_or_insert(hold, []).push(scope)
   }
 
-  problems.fail_if_any(@with_hints(found))
+  problems.fail_if_any(with_hints(found, self))
   by_hold
 }
 
