@@ -1,13 +1,7 @@
 // Refuses the line breaks in a records file's cells that could change what the file says.
+import ./line_breaks { has_line_break, is_line_break }
 import ./names
 import ./problems { Problem }
-
-// These are the ones that end a line of the schedule too.
-fn is_line_break(character: Char) -> Bool {
-  character is '\n'..='\r' | '\u{85}' | '\u{2028}' | '\u{2029}'
-}
-
-pub fn has_line_break(text: Str) -> Bool { text.chars.any(is_line_break) }
 
 // The line on which a cell starts, if its row starts on `line`. The CSV library counts only LFs.
 pub fn start_line(row: [Text], index: Size, line: Int) -> Int {

@@ -9,6 +9,7 @@ import ./clauses { Dates }
 import ./disposal { Hold }
 import ./fields { Values }
 import ./hints { with_hints }
+import ./line_breaks
 import ./names
 import ./problems { Problem }
 import ./schedule { FixedColumn, Rule, Schedule }

@@ -1,6 +1,7 @@
 // Splits a rules file into statements, and reads a statement's words one at a time.
 import time
 import ./calendar
+import ./line_breaks { numbered_lines }
 import ./names
 import ./problems { Problem }
 
@@ -23,22 +24,6 @@ pub data Statement {
   has_colon: Bool,
   body: Words,
   bad_line: Problem? = none,  // the first that's a mistake, whatever the statement's words say
-}
-
-// These end a line too, since an editor may show them that way and a comment would swallow them.
-const line_breaks: List<Text> = ["\r\n", "\r", "\u{b}", "\u{85}", "\u{2028}", "\u{2029}"]
-
-// A page break ends a line as well, but editors don't count it, so the next has the same number.
-fn numbered_lines(source: Str) -> List<(Int, Text)> {
-  var text = Text(source.trim_prefix("\u{feff}"))
-  for line_break in line_breaks { text = text.replace(line_break, "\n") }
-
-  var lines = List<(Int, Text)>()
-  for index, line in text.lines() {
-    for part in line.split('\u{c}') { lines.push((index + 1, part)) }
-  }
-
-  lines
 }
 
 const number_sign_message = `a name can't contain "#". Put spaces around a comment's "#"`

@@ -101,6 +101,6 @@ spec fn is_among(name: Str, holds: [Hold], policy: Schedule) -> Bool {
 spec fn points_into(problem: Problem, row: [Text], line: Int) -> Bool {
   problem.line == line
     or problem.unknown is none and any i in 0..row.size {
-      cells.has_line_break(row[i]) and problem.line == cells.start_line(row, i, line)
+      line_breaks.has_line_break(row[i]) and problem.line == cells.start_line(row, i, line)
     }
 }
