@@ -15,6 +15,7 @@ import ./statements { Statement, Words }
 
 // Rules are numbered from 0, so that a scope can look one up in a bit set.
 pub data Rule { name: Text, number: Size, clause: Clause }
+pub type Rules = Names<Frozen<Rule>>
 
 // By their hold's name, and in the order of their lines.
 pub type Scopes = Map<Text, List<Scope>>
@@ -23,7 +24,7 @@ pub data Schedule {
   events: Names<Text> = names.declaring<Text>(:event),
   fields: Names<Field> = names.declaring<Field>(:field),
   holds: Names<Hold> = names.declaring<Hold>(:hold),
-  rules: Names<Frozen<Rule>> = names.declaring<Frozen<Rule>>(:rule),
+  rules: Rules = names.declaring<Frozen<Rule>>(:rule),
   scopes: Scopes = Map(),
   year_end: YearEnd? = none,
 }
@@ -45,7 +46,8 @@ pub fn parse(source: Str) -> Schedule {
   // No statement is skipped, or overridden by another.
   claim if succeeds {
     every statement in statements.split(source) {
-      result.has_declaration(statement, key_of(statement)) and result.has_rule(statement)
+      result.has_declaration(statement, key_of(statement))
+        and has_rule(result.rules, statement, result.vocabulary())
     }
   }
 
@@ -58,25 +60,27 @@ pub fn parse(source: Str) -> Schedule {
   }
 
   // It has no name that no statement declares.
-  claim every keyword: Keyword {
-    every key: Text {
-      if succeeds and result.has_name(keyword, key) {
-        any statement in statements.split(source) { declares(statement, keyword, key) }
-      }
-    }
+  claim if succeeds { result.has_only_names_of(statements.split(source)) }
+
+  // A stage's mistakes end the reading, or the next would blame what refers to them too.
+  all = statements.split(source)
+  var schedule = read_declarations(all)
+  schedule.rules = schedule.read_rules(all)
+  schedule.scopes = schedule.read_scopes(all)
+  schedule
+}
+
+// Gives a schedule that has no rules or scopes yet.
+fn read_declarations(all: [Statement]) -> Schedule {
+  claim if succeeds {
+    every statement in all { result.has_declaration(statement, key_of(statement)) }
   }
 
-  var schedule = Schedule {}, found = List<Problem>()
-  all = statements.split(source)
-  for index, statement in all {
-    invariant every keyword: Keyword {
-      every key: Text {
-        if schedule.has_name(keyword, key) {
-          any done in all { declares(done, keyword, key) }
-        }
-      }
-    }
+  claim if succeeds { result.has_only_names_of(all) }
 
+  var schedule = Schedule {}, found = List<Problem>()
+  for index, statement in all {
+    invariant schedule.has_only_names_of(all)
     invariant if found.is_empty() {
       every done in all[..index] { schedule.has_declaration(done, key_of(done)) }
     }
@@ -84,32 +88,30 @@ pub fn parse(source: Str) -> Schedule {
     schedule.add_declaration(statement) catch problem { found.push(problem) }
   }
 
-  // After a bad declaration, the rules that use it would be blamed for it too.
   problems.fail_if_any(found)
+  schedule
+}
 
-  vocabulary = schedule.vocabulary()
+fn Schedule.read_rules(self, all: [Statement]) -> Rules {
+  claim if succeeds {
+    (every statement in all { has_rule(result, statement, @vocabulary()) })
+      and are_rules_of(result, all)
+  }
+
+  vocabulary = @vocabulary()
+  var rules = names.declaring<Frozen<Rule>>(:rule), found = List<Problem>()
   for index, statement in all {
-    invariant every keyword: Keyword {
-      every key: Text {
-        if schedule.has_name(keyword, key) {
-          any done in all { declares(done, keyword, key) }
-        }
-      }
-    }
-
+    invariant are_rules_of(rules, all)
     invariant if found.is_empty() {
-      every done in all[..index] { schedule.has_rule(done) }
+      every done in all[..index] { has_rule(rules, done, vocabulary) }
     }
 
     (some(:rule), name) = split_heading(statement) else continue
-    schedule.add_rule(name, statement, vocabulary) catch problem { found.push(problem) }
+    add_rule(edit rules, name, statement, vocabulary) catch problem { found.push(problem) }
   }
 
-  // After a bad rule, so would the scopes that name it.
-  problems.fail_if_any(with_hints(found, schedule))
-
-  schedule.scopes = schedule.read_scopes(all)
-  schedule
+  problems.fail_if_any(with_hints(found, self))
+  rules
 }
 
 fn Schedule.read_scopes(self, all: [Statement]) -> Scopes {
@@ -286,7 +288,7 @@ fn read_lifting(name: Str, statement: Statement) -> calendar.Day? {
   lifted
 }
 
-fn Schedule.add_rule(edit self, name: Str, statement: Statement, vocabulary: grammar.Vocabulary) {
+fn add_rule(edit rules: Rules, name: Str, statement: Statement, vocabulary: grammar.Vocabulary) {
   statement.expect_no_bad_line()
   if statement.body.is_at_end() {
     fail Problem {
@@ -296,7 +298,7 @@ fn Schedule.add_rule(edit self, name: Str, statement: Statement, vocabulary: gra
   }
 
   clause = grammar.read_rule(statement.body, vocabulary)
-  @rules.declare(name, statement.line, Frozen.of(Rule { name, number: @rules.size(), clause }))
+  rules.declare(name, statement.line, Frozen.of(Rule { name, number: rules.size(), clause }))
 }
 
 // Gives the hold's name as it was declared, and the scope.

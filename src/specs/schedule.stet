@@ -18,11 +18,21 @@ spec fn Schedule.has_declaration(self, statement: Statement, key: Text) -> Bool 
   }
 }
 
-spec fn Schedule.has_rule(self, statement: Statement) -> Bool {
+// Whether the statement, if it's a rule, is among the rules.
+spec fn has_rule(rules: Rules, statement: Statement, vocabulary: grammar.Vocabulary) -> Bool {
   (some(:rule), name) = split_heading(statement) else return true
-  @rules.meaning(name) is some(rule)
+  rules.meaning(name) is some(rule)
     and rule.name == name
-    and grammar.is_rule(statement.body, rule.clause, @vocabulary())
+    and grammar.is_rule(statement.body, rule.clause, vocabulary)
+}
+
+// Whether each rule comes from one of the statements.
+spec fn are_rules_of(rules: Rules, all: [Statement]) -> Bool {
+  every key: Text {
+    if rules.at_key(key) is not none {
+      any statement in all { declares(statement, :rule, key) }
+    }
+  }
 }
 
 spec fn gives_year_end(statement: Statement, year_end: YearEnd) -> Bool {
@@ -38,6 +48,17 @@ spec fn Schedule.has_name(self, keyword: Keyword, key: Text) -> Bool {
     :field => @fields.at_key(key) is not none
     :hold => @holds.at_key(key) is not none
     :rule => @rules.at_key(key) is not none
+  }
+}
+
+// Whether each of its names is declared by one of the statements.
+spec fn Schedule.has_only_names_of(self, all: [Statement]) -> Bool {
+  every keyword: Keyword {
+    every key: Text {
+      if @has_name(keyword, key) {
+        any statement in all { declares(statement, keyword, key) }
+      }
+    }
   }
 }
 
