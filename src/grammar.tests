@@ -13,7 +13,7 @@ fn declared_events() -> Names<Text> {
 
 fn parsed(text: Str, year_end: YearEnd? = june) -> Clause {
   vocabulary = Vocabulary { events: declared_events(), year_end }
-  read_rule(statements.split("rule r: {text}")[0].body, vocabulary)
+  read_rule(statements.split("rule r: {text}")[0].statement().body, vocabulary)
 }
 
 fn years(count: u32, take start: Clause) -> Clause { :after(Period { count, unit: :year }, start) }

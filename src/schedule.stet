@@ -11,7 +11,7 @@ import ./hints { with_hints }
 import ./names { Names }
 import ./problems { Problem }
 import ./scopes { Scope }
-import ./statements { Statement, Words }
+import ./statements { Block, Keyword, Statement, Words }
 
 // Rules are numbered from 0, so that a scope can look one up in a bit set.
 pub data Rule { name: Text, number: Size, clause: Clause }
@@ -32,8 +32,6 @@ pub data Schedule {
 // The columns of the records file that aren't events or fields.
 pub type FixedColumn = record | rule | holds
 
-type Keyword = fiscal | event | field | hold | rule | scope
-
 fn Schedule.vocabulary(self) -> grammar.Vocabulary {
   grammar.Vocabulary { events: @events, year_end: @year_end }
 }
@@ -43,19 +41,20 @@ fn Schedule.scope_vocabulary(self) -> scopes.Vocabulary {
 }
 
 pub fn parse(source: Str) -> Schedule {
-  // No statement is skipped, or overridden by another.
+  // No statement is skipped, has a bad line, or is overridden by another.
   claim if succeeds {
-    every statement in statements.split(source) {
-      result.has_declaration(statement, key_of(statement))
-        and has_rule(result.rules, statement, result.vocabulary())
+    every block in statements.split(source) {
+      block is :good(_)
+        and result.has_declaration(block)
+        and has_rule(result.rules, block, result.vocabulary())
     }
   }
 
   // Each scope goes to its own hold, and none is made up.
   claim if succeeds {
     known = result.scope_vocabulary()
-    (every statement in statements.split(source) {
-      has_scope(result.scopes, statement, result.holds, known)
+    (every block in statements.split(source) {
+      has_scope(result.scopes, block, result.holds, known)
     }) and are_scopes_of(result.scopes, statements.split(source), result.holds, known)
   }
 
@@ -71,69 +70,69 @@ pub fn parse(source: Str) -> Schedule {
 }
 
 // Gives a schedule that has no rules or scopes yet.
-fn read_declarations(all: [Statement]) -> Schedule {
+fn read_declarations(all: [Block]) -> Schedule {
   claim if succeeds {
-    every statement in all { result.has_declaration(statement, key_of(statement)) }
+    every block in all { result.has_declaration(block) }
   }
 
   claim if succeeds { result.has_only_names_of(all) }
 
   var schedule = Schedule {}, found = List<Problem>()
-  for index, statement in all {
+  for index, block in all {
     invariant schedule.has_only_names_of(all)
     invariant if found.is_empty() {
-      every done in all[..index] { schedule.has_declaration(done, key_of(done)) }
+      every done in all[..index] { schedule.has_declaration(done) }
     }
 
-    schedule.add_declaration(statement) catch problem { found.push(problem) }
+    if block.keyword() is :rule | :scope { continue }
+    schedule.add_declaration(block.statement()) catch problem { found.push(problem) }
   }
 
   problems.fail_if_any(found)
   schedule
 }
 
-fn Schedule.read_rules(self, all: [Statement]) -> Rules {
+fn Schedule.read_rules(self, all: [Block]) -> Rules {
   claim if succeeds {
-    (every statement in all { has_rule(result, statement, @vocabulary()) })
-      and are_rules_of(result, all)
+    (every block in all { has_rule(result, block, @vocabulary()) }) and are_rules_of(result, all)
   }
 
   vocabulary = @vocabulary()
   var rules = names.declaring<Frozen<Rule>>(:rule), found = List<Problem>()
-  for index, statement in all {
+  for index, block in all {
     invariant are_rules_of(rules, all)
     invariant if found.is_empty() {
       every done in all[..index] { has_rule(rules, done, vocabulary) }
     }
 
-    (some(:rule), name) = split_heading(statement) else continue
-    add_rule(edit rules, name, statement, vocabulary) catch problem { found.push(problem) }
+    if block.keyword() != :rule { continue }
+    add_rule(edit rules, block.statement(), vocabulary) catch problem { found.push(problem) }
   }
 
   problems.fail_if_any(with_hints(found, self))
   rules
 }
 
-fn Schedule.read_scopes(self, all: [Statement]) -> Scopes {
+fn Schedule.read_scopes(self, all: [Block]) -> Scopes {
   claim if succeeds {
-    (every statement in all { has_scope(result, statement, @holds, @scope_vocabulary()) })
+    (every block in all { has_scope(result, block, @holds, @scope_vocabulary()) })
       and are_scopes_of(result, all, @holds, @scope_vocabulary())
   }
 
   vocabulary = @scope_vocabulary()
   var by_hold = Map<Text, List<Scope>>(), found = List<Problem>()
-  for index, statement in all {
+  for index, block in all {
     invariant if found.is_empty() {
       every done in all[..index] { has_scope(by_hold, done, @holds, vocabulary) }
     }
 
-    (some(:scope), name) = split_heading(statement) else continue
-    (hold, scope) = @read_scope(name, statement, vocabulary) catch problem {
+    if block.keyword() != :scope { continue }
+    (hold, scope) = @read_scope(block.statement(), vocabulary) catch problem {
       found.push(problem)
       continue
     }
 
-    prove gives_scope(statement, hold, scope, @holds, vocabulary)
+    prove gives_scope(block, hold, scope, @holds, vocabulary)
     by_hold.get_or_insert(hold, []).push(scope)
   }
 
@@ -141,13 +140,8 @@ fn Schedule.read_scopes(self, all: [Statement]) -> Scopes {
   by_hold
 }
 
-fn split_heading(statement: Statement) -> (Keyword?, Str) {
-  (first_word, rest) = statement.heading.cut(' ')
-  (Keyword.from_name(first_word.lower_ascii()), rest else "")
-}
-
 fn Schedule.add_declaration(edit self, statement: Statement) {
-  claim if succeeds { @has_declaration(statement, key_of(statement)) }
+  claim if succeeds { @has_declared(statement, names.key(statement.name())) }
 
   // What was declared before stays as it was, and nothing else is added.
   claim old @year_end is none or @year_end == old @year_end
@@ -167,23 +161,13 @@ fn Schedule.add_declaration(edit self, statement: Statement) {
     }
   }
 
-  (some(keyword), name) = split_heading(statement) else {
-    // A missing keyword comes before a bad line, unless they're on the same one.
-    if statement.bad_line?.line == statement.line { statement.expect_no_bad_line() }
-    fail Problem {
-      line: statement.line,
-      message: `expected "event", "rule", "hold", "field", "scope" or "fiscal year ends". To continue a rule, indent the line`,
-    }
-  }
-
-  if keyword is not :rule | :scope { statement.expect_no_bad_line() }
-  match keyword {
+  name = statement.name()
+  match statement.keyword {
     :fiscal => @set_year_end(statement)
     :event => @add_event(name, statement)
     :field => @add_field(name, statement)
     :hold => @add_hold(name, statement)
-    :rule => {}   // It's read once all the events are known.
-    :scope => {}  // It's read once all the rules are.
+    :rule | :scope => panic("rules and scopes are read in later stages")
   }
 }
 
@@ -288,8 +272,7 @@ fn read_lifting(name: Str, statement: Statement) -> calendar.Day? {
   lifted
 }
 
-fn add_rule(edit rules: Rules, name: Str, statement: Statement, vocabulary: grammar.Vocabulary) {
-  statement.expect_no_bad_line()
+fn add_rule(edit rules: Rules, statement: Statement, vocabulary: grammar.Vocabulary) {
   if statement.body.is_at_end() {
     fail Problem {
       line: statement.line,
@@ -297,25 +280,20 @@ fn add_rule(edit rules: Rules, name: Str, statement: Statement, vocabulary: gram
     }
   }
 
+  name = statement.name()
   clause = grammar.read_rule(statement.body, vocabulary)
   rules.declare(name, statement.line, Frozen.of(Rule { name, number: rules.size(), clause }))
 }
 
 // Gives the hold's name as it was declared, and the scope.
-fn Schedule.read_scope(
-  self,
-  name: Str,
-  statement: Statement,
-  vocabulary: scopes.Vocabulary,
-) -> (Text, Scope) {
+fn Schedule.read_scope(self, statement: Statement, vocabulary: scopes.Vocabulary) -> (Text, Scope) {
   claim if succeeds {
-    @holds.meaning(name)?.name == result.0
+    @holds.meaning(statement.name())?.name == result.0
       and result.1.line == statement.line
       and scopes.is_scope(statement.body, result.1.conditions, vocabulary)
   }
 
   line = statement.line
-  statement.expect_no_bad_line()
   if statement.body.is_at_end() {
     fail Problem {
       line,
@@ -323,6 +301,6 @@ fn Schedule.read_scope(
     }
   }
 
-  hold = @holds.find(name, line)
+  hold = @holds.find(statement.name(), line)
   (hold.name, Scope { line, conditions: scopes.read_conditions(statement.body, vocabulary) })
 }

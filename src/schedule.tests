@@ -198,6 +198,13 @@ test "a number sign is listed with the other mistakes of its stage, once for a s
   expect errors("event a\n# rule r:\n  keep\n  until a #2") == ["3: {stray_line}"]
 }
 
+test "a missing keyword comes before a bad line, unless they have the same line number" {
+  expect errors("evnet a\n  b#2")[0].starts_with(`1: expected "event", "rule"`)
+  expect errors("evnet a\n#\n  b")[0].starts_with(`1: expected "event", "rule"`)
+  expect errors("evnet a{each("", "\u{c}")} b#2") == ["1: {number_sign}"]
+  expect errors("evnet a\u{c}#\u{c} b") == ["1: {stray_line}"]
+}
+
 test "a name that couldn't be used is refused" {
   expect errors("event Holds")
     == [`1: "Holds" is a column of the records file, so it can't be an event`]

@@ -23,7 +23,7 @@ const declarations = """
 fn parsed(text: Str) -> List<Condition> {
   policy = schedule.parse(declarations) catch _ { panic("the declarations are valid") }
   vocabulary = Vocabulary { events: policy.events, fields: policy.fields, rules: policy.rules }
-  read_conditions(statements.split("scope h: {text}")[0].body, vocabulary)
+  read_conditions(statements.split("scope h: {text}")[0].statement().body, vocabulary)
 }
 
 test "all records has no conditions, and stands alone" {

@@ -16,14 +16,51 @@ pub fn Token.says(self, word: Str) -> Bool { @text.equals_no_case_ascii(word) }
 
 pub type Words { pub readonly tokens: List<Token> = [], pub readonly at: Size = 0, last_line: Int }
 
+pub type Keyword = fiscal | event | field | hold | rule | scope
+
 // The heading is a statement's first line as far as a colon. The body is the rest of that line, and
 // the indented lines below it.
-pub data Statement {
-  line: Int,
-  heading: Text,
-  has_colon: Bool,
-  body: Words,
-  bad_line: Problem? = none,  // the first that's a mistake, whatever the statement's words say
+pub data Statement { line: Int, keyword: Keyword, heading: Text, has_colon: Bool, body: Words }
+
+// The heading without its keyword.
+pub fn Statement.name(self) -> Str { @heading.cut(' ').1 else "" }
+
+// A line and those that continue it. A block with a mistake has no words for a reader to misread.
+pub type Block = good(Statement) | no_keyword(line: Int) | bad_line(Keyword?, Problem)
+
+pub fn Block.keyword(self) -> Keyword? {
+  match self {
+    :good(statement) => statement.keyword
+    :no_keyword(_) => none
+    :bad_line(keyword, _) => keyword
+  }
+}
+
+pub fn Block.statement(self) -> read Statement {
+  match self {
+    :good(statement) => statement
+    :no_keyword(line) => fail Problem {
+      line,
+      message: `expected "event", "rule", "hold", "field", "scope" or "fiscal year ends". To continue a rule, indent the line`,
+    }
+    :bad_line(_, problem) => fail problem
+  }
+}
+
+// `content` is its first line.
+fn Block.new(content: Str, line: Int) -> Block {
+  (before_colon, rest) = content.cut(':')
+  heading = before_colon.trim()
+  keyword = Keyword.from_name(heading.cut(' ').0.lower_ascii()) else return :no_keyword(line)
+  body = Words.new(rest else "", line)
+  :good(Statement { line, keyword, heading, has_colon: rest is not none, body })
+}
+
+// A block keeps its first mistake. But a bad line may be why it has no keyword, as in "hold#2".
+fn Block.refuse_line(edit self, line: Int, message: Str) {
+  if self is :good(_) or self == :no_keyword(line) {
+    self = :bad_line(@keyword(), Problem { line, message })
+  }
 }
 
 const number_sign_message = `a name can't contain "#". Put spaces around a comment's "#"`
@@ -32,50 +69,39 @@ const number_sign_message = `a name can't contain "#". Put spaces around a comme
 // mustn't join the one above.
 const stray_line_message = "this line would continue a statement past a comment at the left margin. Indent the comment, or comment this line out too"
 
-// A "#" that touches a word may mean "number", so it's left in, for its line to be refused.
-fn without_comment(line: Str) -> Str {
-  (code, some(comment)) = line.cut('#') else return line
-  before = code.chars.last() else return code
+// What a line's first "#" is. One that touches a word may mean "number", so it starts no comment.
+type NumberSign = absent | margin_comment | comment | touches_word
+
+// Gives the line without any comment, and what its "#" is.
+fn cut_comment(line: Str) -> (Str, NumberSign) {
+  (code, some(comment)) = line.cut('#') else return (line, :absent)
+  before = code.chars.last() else return (code, :margin_comment)
   is_spaced = before.is_space() and (comment.chars.first() is not some(after) or after.is_space())
-  if is_spaced { code } else { line }
+  if is_spaced { (code, :comment) } else { (line, :touches_word) }
 }
 
-pub fn split(source: Str) -> List<Statement> {
-  var statements = List<Statement>(), is_past_margin_comment = false
+pub fn split(source: Str) -> List<Block> {
+  var blocks = List<Block>(), is_past_margin_comment = false
   for (line, whole_line) in numbered_lines(source) {
-    if whole_line.starts_with("#") { is_past_margin_comment = true }
-    code = without_comment(whole_line)
+    (code, sign) = cut_comment(whole_line)
+    if sign == :margin_comment { is_past_margin_comment = true }
     content = names.tidy(code)
     if content.is_empty() { continue }
 
     continues = code.chars.first() is some(first) and (first.is_space() or first == ')')
-    if continues and not statements.is_empty() {
-      statements[statements.size - 1].body.add_line(content, line)
-    } else {
+    if not continues or blocks.is_empty() {
+      blocks.push(Block.new(content, line))
       is_past_margin_comment = false
-      (heading, rest) = content.cut(':')
-      statements.push(Statement {
-        line,
-        heading: heading.trim(),
-        has_colon: rest is not none,
-        body: Words.new(rest else "", line),
-      })
+    } else if edit blocks[blocks.size - 1] is :good(statement) {
+      statement.body.add_line(content, line)
     }
 
-    edit statement = statements[statements.size - 1]
-    if code.has('#') { statement.mark_bad_line(line, number_sign_message) }
-    if is_past_margin_comment { statement.mark_bad_line(line, stray_line_message) }
+    edit block = blocks[blocks.size - 1]
+    if sign == :touches_word { block.refuse_line(line, number_sign_message) }
+    if is_past_margin_comment { block.refuse_line(line, stray_line_message) }
   }
 
-  statements
-}
-
-fn Statement.mark_bad_line(edit self, line: Int, message: Str) {
-  if @bad_line is none { @bad_line = Problem { line, message } }
-}
-
-pub fn Statement.expect_no_bad_line(self) {
-  if @bad_line is some(problem) { fail problem }
+  blocks
 }
 
 pub fn Words.new(text: Str, line: Int) -> Words {

@@ -2,7 +2,8 @@ import unicode
 
 // Shows each statement as "line heading: word@line ...".
 fn outline(source: Str) -> List<Text> {
-  split(source).map(statement => {
+  split(source).map(block => {
+    statement = block.statement()
     words = statement.body.tokens.map(token => " {token.text}@{token.line}").join("")
     "{statement.line} {statement.heading}:{words}"
   })
@@ -25,7 +26,7 @@ test "a statement goes on over indented lines, past indented comments and blank 
 }
 
 test "a missing word is reported on the line where it should be" {
-  var body = copy split("rule a:\n  KEEP\n  til\n")[0].body
+  var body = copy split("rule a:\n  KEEP\n  til\n")[0].statement().body
   expect body.expect_phrase("keep until") fails Problem {
     line: 3,
     message: `expected "keep until", but found "til"`,

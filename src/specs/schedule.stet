@@ -1,11 +1,16 @@
 // For claims: what it means for a schedule to be that of some statements.
 part of schedule
 
-// Whether the schedule has what the statement declares, given the key of the name in it. A rule or
-// a scope is read later.
-spec fn Schedule.has_declaration(self, statement: Statement, key: Text) -> Bool {
-  (some(keyword), name) = split_heading(statement) else return false
-  match keyword {
+// Whether the block, unless it's a rule or a scope, is a declaration that the schedule has.
+spec fn Schedule.has_declaration(self, block: Block) -> Bool {
+  block.keyword() is :rule | :scope
+    or block is :good(statement) and @has_declared(statement, names.key(statement.name()))
+}
+
+// Whether the schedule has what the statement declares, given the key of the name in it.
+spec fn Schedule.has_declared(self, statement: Statement, key: Text) -> Bool {
+  name = statement.name()
+  match statement.keyword {
     :fiscal => @year_end is some(year_end) and gives_year_end(statement, year_end)
     :event => @events.at_key(key) == name
     :field => @fields.at_key(key) is some(field)
@@ -14,23 +19,26 @@ spec fn Schedule.has_declaration(self, statement: Statement, key: Text) -> Bool 
     :hold => @holds.at_key(key) is some(hold)
       and hold.name == name
       and gives_lifting(statement, hold.lifted)
-    :rule | :scope => true
+    :rule | :scope => false
   }
 }
 
-// Whether the statement, if it's a rule, is among the rules.
-spec fn has_rule(rules: Rules, statement: Statement, vocabulary: grammar.Vocabulary) -> Bool {
-  (some(:rule), name) = split_heading(statement) else return true
-  rules.meaning(name) is some(rule)
-    and rule.name == name
+// Whether the block, if it's a rule, is among the rules.
+spec fn has_rule(rules: Rules, block: Block, vocabulary: grammar.Vocabulary) -> Bool {
+  if block.keyword() != :rule { return true }
+  block is :good(statement)
+    and rules.meaning(statement.name()) is some(rule)
+    and rule.name == statement.name()
     and grammar.is_rule(statement.body, rule.clause, vocabulary)
 }
 
 // Whether each rule comes from one of the statements.
-spec fn are_rules_of(rules: Rules, all: [Statement]) -> Bool {
+spec fn are_rules_of(rules: Rules, all: [Block]) -> Bool {
   every key: Text {
     if rules.at_key(key) is not none {
-      any statement in all { declares(statement, :rule, key) }
+      any block in all {
+        block is :good(statement) and declares(statement, :rule, key)
+      }
     }
   }
 }
@@ -52,19 +60,20 @@ spec fn Schedule.has_name(self, keyword: Keyword, key: Text) -> Bool {
 }
 
 // Whether each of its names is declared by one of the statements.
-spec fn Schedule.has_only_names_of(self, all: [Statement]) -> Bool {
+spec fn Schedule.has_only_names_of(self, all: [Block]) -> Bool {
   every keyword: Keyword {
     every key: Text {
       if @has_name(keyword, key) {
-        any statement in all { declares(statement, keyword, key) }
+        any block in all {
+          block is :good(statement) and declares(statement, keyword, key)
+        }
       }
     }
   }
 }
 
 spec fn declares(statement: Statement, keyword: Keyword, key: Text) -> Bool {
-  (first_word, name) = split_heading(statement)
-  first_word == keyword and names.key(name) == key
+  statement.keyword == keyword and names.key(statement.name()) == key
 }
 
 // A hold is only lifted if its statement goes on with just a colon, "lifted" and a date, which is
@@ -79,11 +88,9 @@ spec fn gives_lifting(statement: Statement, lifted: calendar.Day?) -> Bool {
     and lifted == date.day_number()
 }
 
-fn key_of(statement: Statement) -> Text { names.key(split_heading(statement).1) }
-
-// Whether the scope is the one that the statement gives to the hold of this name.
+// Whether the scope is the one that the block gives to the hold of this name.
 spec fn gives_scope(
-  statement: Statement,
+  block: Block,
   hold_name: Text,
   scope: Scope,
   holds: Names<Hold>,
@@ -91,35 +98,36 @@ spec fn gives_scope(
 ) -> Bool {
   opaque
 
-  (some(:scope), name) = split_heading(statement) else return false
-  holds.meaning(name)?.name == hold_name
+  block is :good(statement)
+    and statement.keyword == :scope
+    and holds.meaning(statement.name())?.name == hold_name
     and scope.line == statement.line
     and scopes.is_scope(statement.body, scope.conditions, vocabulary)
 }
 
-// Whether the statement, if it's a scope, is among those of its hold.
+// Whether the block, if it's a scope, is among those of its hold.
 spec fn has_scope(
   by_hold: Scopes,
-  statement: Statement,
+  block: Block,
   holds: Names<Hold>,
   vocabulary: scopes.Vocabulary,
 ) -> Bool {
-  split_heading(statement).0 != :scope or any name: Text {
+  block.keyword() != :scope or any name: Text {
     by_hold.get(name) is some(of_hold)
-      and any scope in of_hold { gives_scope(statement, name, scope, holds, vocabulary) }
+      and any scope in of_hold { gives_scope(block, name, scope, holds, vocabulary) }
   }
 }
 
 // Whether each scope comes from one of the statements.
 spec fn are_scopes_of(
   by_hold: Scopes,
-  all: [Statement],
+  all: [Block],
   holds: Names<Hold>,
   vocabulary: scopes.Vocabulary,
 ) -> Bool {
   every name, of_hold in by_hold {
     every scope in of_hold {
-      any statement in all { gives_scope(statement, name, scope, holds, vocabulary) }
+      any block in all { gives_scope(block, name, scope, holds, vocabulary) }
     }
   }
 }
