@@ -97,10 +97,10 @@ fn reaches_any(name: Text, policy: Schedule, all: [Record], today: Day) -> Bool 
 // A hold that's in force and covers no record, and its line in the schedule.
 pub data UnusedHold { name: Text, line: Int }
 
-// A hold that covers no record may have been forgotten.
+// In the order of their `hold` statements.
 pub fn unused_holds(policy: Schedule, all: [Record], today: Day) -> List<UnusedHold> {
   claim every name: Text {
-    (any found in result { found.name == name }) == is_forgotten(name, policy, all, today)
+    (any found in result { found.name == name }) == is_unused(name, policy, all, today)
   }
 
   unnamed_holds(policy, all, today).filter(hold => not reaches_any(hold.name, policy, all, today))

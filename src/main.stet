@@ -123,8 +123,7 @@ fn run(options: Options) {
   claim before write_report(all, _, unused, today, _, _) {
     any schedule.parse(_) returned policy {
       every name: Text {
-        (any hold in unused { hold.name == name })
-          == coverage.is_forgotten(name, policy, all, today)
+        (any hold in unused { hold.name == name }) == coverage.is_unused(name, policy, all, today)
       }
     }
   }

@@ -75,7 +75,7 @@ pub fn Office.report(self, rules: Draft, is_brief: Bool) -> Text {
     verdicts.push(verdict)
   }
 
-  for (name, _) in @forgotten_holds(rules) {
+  for (name, _) in @unused_holds(rules) {
     text += "Warning: the hold \"{name}\" is in force, but covers no record in this file.\n"
   }
 
@@ -88,20 +88,20 @@ pub fn Office.report(self, rules: Draft, is_brief: Bool) -> Text {
 }
 
 // The name and line of each hold that's in force and covers no record, in the schedule's order.
-fn Office.forgotten_holds(self, rules: Draft) -> List<(Text, Int)> {
-  var forgotten = List<(Text, Int)>()
+fn Office.unused_holds(self, rules: Draft) -> List<(Text, Int)> {
+  var unused = List<(Text, Int)>()
   for (hold, line) in rules.hold_lines {
     is_lifted = @liftings[hold] is some(when) and when.date < @today.date
     is_used = @records.any(record => @listings(record, rules).any(listing => listing.hold == hold))
-    if not is_lifted and not is_used { forgotten.push((hold_names[hold], line)) }
+    if not is_lifted and not is_used { unused.push((hold_names[hold], line)) }
   }
 
-  forgotten
+  unused
 }
 
 pub fn Office.warnings(self, rules: Draft) -> Text {
   var text = ""
-  for (name, line) in @forgotten_holds(rules) {
+  for (name, line) in @unused_holds(rules) {
     text += "rules:{line}: warning: the hold \"{name}\" is in force, but no record names it\n"
   }
 

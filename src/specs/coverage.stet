@@ -35,7 +35,7 @@ pub spec fn covers(hold: Hold, record: Record, policy: Schedule, today: Day) -> 
 }
 
 // Whether the schedule has a hold of this name that's in force and covers none of the records.
-pub spec fn is_forgotten(name: Text, policy: Schedule, all: [Record], today: Day) -> Bool {
+pub spec fn is_unused(name: Text, policy: Schedule, all: [Record], today: Day) -> Bool {
   is_unnamed(name, policy, all, today)
     and every record in all { not is_in_reach(record, name, policy, today) }
 }

@@ -166,7 +166,7 @@ test "a hold that's in force and covers nothing gets a warning" with scenarios {
   })
 }
 
-test "the report warns of each forgotten hold, in the schedule's order" with scenarios {
+test "the report warns of each unused hold, in the schedule's order" with scenarios {
   holds = """
     hold Zeta audit
     hold Old case: lifted 2027-01-05
@@ -194,7 +194,7 @@ test "the report warns of each forgotten hold, in the schedule's order" with sce
   expect_run(boxes + holds, listed, brief_today, CommandResult { stdout, stderr })
 }
 
-test "a forgotten hold comes below the reasoning" with scenarios {
+test "an unused hold comes below the reasoning" with scenarios {
   listed = "record,rule,created,holds\nL-1,Files,2010-03-01,\n"
   stdout = """
     L-1: DESTROY. Disposal date: 2017-03-02.
