@@ -6,7 +6,7 @@ import ./clauses
 import ./disposal { Hold }
 import ./problems { Problem }
 import ./records { Record }
-import ./schedule { Schedule }
+import ./schedule { Notice, Schedule }
 import ./scopes { Condition, Scope }
 
 pub type Answer = met | failed | not_known
@@ -42,56 +42,35 @@ pub fn may_be_in(scope: Scope, record: Record, today: Day) -> Bool {
   scope.conditions.all(condition => check(condition, record, today) != :failed)
 }
 
-// A hold and its scopes.
-pub data Notice { hold: Hold, scopes: List<Scope> }
+fn reaches(notice: Notice, record: Record, today: Day) -> Bool {
+  claim result == is_in_reach(record, notice, today)
 
-// The holds that have a scope, in the order of their `hold` statements.
-pub fn notices(policy: Schedule) -> List<Notice> {
-  claim every notice in result {
-    is_declared(notice.hold, policy)
-      and identical(policy.scopes.get(notice.hold.name), some(notice.scopes))
-  }
-
-  claim every key: Text {
-    if policy.holds.at_key(key) is some(hold) and policy.scopes.has(hold.name) {
-      any notice in result { notice.hold == hold }
-    }
-  }
-
-  policy.holds.entries().filter_map(entry => {
-    Notice { hold: entry.value, scopes: try policy.scopes.get(entry.value.name) }
-  })
+  notice.scopes.any(scope => may_be_in(scope, record, today))
 }
 
-fn Notice.reaches(self, record: Record, today: Day) -> Bool {
-  claim result == any scope in @scopes { not is_outside(scope, record, today) }
-
-  @scopes.any(scope => may_be_in(scope, record, today))
-}
-
-// Those that the row names come first.
-pub fn holds_on(record: Record, all: [Notice], today: Day) -> List<Hold> {
+// The notices that put a hold on the record, apart from the holds that its row names.
+pub fn notices_on(record: Record, policy: Schedule, today: Day) -> List<read Notice> {
+  from policy
   claim every hold: Hold {
-    result.has(hold)
-      == (record.holds.has(hold)
-        or any notice in all { notice.hold == hold and notice.reaches(record, today) })
+    (any notice in result { notice.hold == hold })
+      == (is_put_on(hold, record, policy.notices, today) and not record.holds.has(hold))
   }
 
-  var holds = record.holds
-  for notice in all {
-    if notice.reaches(record, today) and not record.holds.has(notice.hold) {
-      holds.push(notice.hold)
-    }
+  var found = List<read Notice>()
+  for notice in policy.notices {
+    if reaches(notice, record, today) and not record.holds.has(notice.hold) { found.push(notice) }
   }
 
-  holds
+  found
 }
 
-fn reaches_any(name: Text, policy: Schedule, all: [Record], today: Day) -> Bool {
-  claim result == any record in all { is_in_reach(record, name, policy, today) }
+// `notices` are those on the record. The holds that its row names come first.
+pub fn holds_on(record: Record, notices: [read Notice]) -> List<Hold> {
+  claim every hold: Hold {
+    result.has(hold) == (record.holds.has(hold) or any notice in notices { notice.hold == hold })
+  }
 
-  of_hold = policy.scopes.get(name) else return false
-  all.any(record => of_hold.any(scope => may_be_in(scope, record, today)))
+  record.holds + notices.map(notice => notice.hold)
 }
 
 // A hold that's in force and covers no record, and its line in the schedule.
@@ -103,18 +82,36 @@ pub fn unused_holds(policy: Schedule, all: [Record], today: Day) -> List<UnusedH
     (any found in result { found.name == name }) == is_unused(name, policy, all, today)
   }
 
-  unnamed_holds(policy, all, today).filter(hold => not reaches_any(hold.name, policy, all, today))
+  used = used_holds(policy, all, today)
+  policy.holds.entries()
+    .filter(entry => entry.value.is_in_force(today) and not used.has(entry.value))
+    .map(entry => UnusedHold { name: entry.value.name, line: entry.line })
 }
 
-fn unnamed_holds(policy: Schedule, all: [Record], today: Day) -> List<UnusedHold> {
-  claim every name: Text {
-    (any found in result { found.name == name }) == is_unnamed(name, policy, all, today)
+// Searching the records is slow, so a lifted hold's scopes aren't tried, as it gets no warning.
+fn used_holds(policy: Schedule, all: [Record], today: Day) -> Set<Hold> {
+  claim every hold: Hold {
+    if hold.is_in_force(today) {
+      result.has(hold) == any record in all { covers(hold, record, policy, today) }
+    }
   }
 
-  named = Set.of(all.flat_map(record => record.holds.map(hold => hold.name)))
-  policy.holds.entries()
-    .filter(entry => entry.value.is_in_force(today) and not named.has(entry.value.name))
-    .map(entry => UnusedHold { name: entry.value.name, line: entry.line })
+  var used = Set<Hold>()
+  for record in all { used.extend(record.holds) }
+  for index, notice in policy.notices {
+    invariant every hold: Hold {
+      if hold.is_in_force(today) {
+        used.has(hold) == any record in all {
+          record.holds.has(hold) or is_put_on(hold, record, policy.notices[..index], today)
+        }
+      }
+    }
+
+    if not notice.hold.is_in_force(today) or used.has(notice.hold) { continue }
+    if all.any(record => reaches(notice, record, today)) { used.add(notice.hold) }
+  }
+
+  used
 }
 
 pub fn UnusedHold.as_problem(self) -> Problem {

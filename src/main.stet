@@ -6,7 +6,7 @@ import system
 import time
 import zone
 import ./calendar { Day }
-import ./coverage { Notice, UnusedHold }
+import ./coverage { UnusedHold }
 import ./disposal
 import ./problems { Problem, Problems }
 import ./records { Record }
@@ -34,14 +34,14 @@ fn parse_file<T: Owned>(file: cli.File, parse: fn(Str) -> T fails Problems) -> T
 
 fn local_date() -> time.Date { zone.local(system.time_zone()).to_local(Clock.now()).date }
 
-spec fn is_count_of(tally: report.Tally, all: [Record], notices: [Notice], today: Day) -> Bool {
+spec fn is_count_of(tally: report.Tally, all: [Record], policy: Schedule, today: Day) -> Bool {
   require today < calendar.beyond
 
   verdicts = all.map(
     record => disposal.decide(
       record.rule.clause,
       record.dates,
-      coverage.holds_on(record, notices, today),
+      coverage.holds_on(record, coverage.notices_on(record, policy, today)),
       today,
     )
   )
@@ -67,7 +67,7 @@ fn write_report(
     all.get(report.headline.calls.size) is some(next)
       and identical(record, next)
       and day == today
-      and holds == coverage.holds_on(record, coverage.notices(policy), today)
+      and holds == coverage.holds_on(record, coverage.notices_on(record, policy, today))
       and verdict == disposal.decide(record.rule.clause, record.dates, holds, today)
   }
 
@@ -77,19 +77,19 @@ fn write_report(
 
   // The closing counts are those of the verdicts.
   claim before report.Tally.summary(tally, day) {
-    day == today and is_count_of(tally, all, coverage.notices(policy), today)
+    day == today and is_count_of(tally, all, policy, today)
   }
 
-  notices = coverage.notices(policy)
   var tally = report.Tally.new()
   for index, record in all {
-    invariant is_count_of(tally, all[..index], notices, today)
+    invariant is_count_of(tally, all[..index], policy, today)
 
-    holds = coverage.holds_on(record, notices, today)
+    notices = coverage.notices_on(record, policy, today)
+    holds = coverage.holds_on(record, notices)
     verdict = disposal.decide(record.rule.clause, record.dates, holds, today)
     tally.add(verdict)
     add(report.headline(record, holds, verdict, today))
-    if not is_brief { add(report.details(record, holds, policy, today)) }
+    if not is_brief { add(report.details(record, notices, today)) }
   }
 
   for hold in unused { add(report.warning(hold)) }

@@ -157,7 +157,7 @@ test "no slip of one byte in either file clears the record that's on hold" (
   policy = schedule.parse(rules_text) catch _ { return }
   all = records.parse(records_text, policy) catch _ { return }
   for record in all {
-    expect not report.details(record, record.holds, policy, today).is_empty()
+    expect not report.details(record, [], today).is_empty()
     if record.id == "C-4" {
       expect disposal.decide(record.rule.clause, record.dates, record.holds, today) == :held
     }

@@ -5,7 +5,7 @@ import ./clauses { Clause, Dates, Finding }
 import ./coverage
 import ./disposal { Hold }
 import ./records { Record }
-import ./schedule { Schedule }
+import ./schedule { Notice }
 import ./scopes { Scope }
 
 const date_width = "2027-01-06 or later".size
@@ -20,8 +20,8 @@ table Role         | mark: Str {
 
 type Explainer { dates: read Dates, today: Day, lines: List<Text> }
 
-// `holds` starts with those that the record's row names.
-pub fn lines(record: Record, holds: [Hold], policy: Schedule, today: Day) -> List<Text> {
+// `notices` are those that put a hold on the record, apart from the holds that its row names.
+pub fn lines(record: Record, notices: [read Notice], today: Day) -> List<Text> {
   var explainer = Explainer {
     dates: record.dates,
     today,
@@ -30,20 +30,23 @@ pub fn lines(record: Record, holds: [Hold], policy: Schedule, today: Day) -> Lis
 
   explainer.explain(record.rule.clause, 0, :plain, is_moot: false)
 
-  for index, hold in holds {
-    state = match hold.lifted {
-      none => "hasn't been lifted"
-      some(day) if hold.is_in_force(today) => "is in force through {day_text(day)}"
-      some(day) => "was lifted on {day_text(day)}"
-    }
-
-    explainer.lines.push("Hold \"{hold.name}\" {state}.")
-    if index >= record.holds.size {
-      explainer.lines.push("  {scope_line(record, policy.scopes[hold.name], today)}")
-    }
+  for hold in record.holds { explainer.lines.push(hold_line(hold, today)) }
+  for notice in notices {
+    explainer.lines.push(hold_line(notice.hold, today))
+    explainer.lines.push("  {scope_line(record, notice.scopes, today)}")
   }
 
   explainer.lines
+}
+
+fn hold_line(hold: Hold, today: Day) -> Text {
+  state = match hold.lifted {
+    none => "hasn't been lifted"
+    some(day) if hold.is_in_force(today) => "is in force through {day_text(day)}"
+    some(day) => "was lifted on {day_text(day)}"
+  }
+
+  "Hold \"{hold.name}\" {state}."
 }
 
 // Gives the first scope that the record is in, or else the first that it may be in.

@@ -6,7 +6,7 @@ fn explained(rule: Str, cells: Str) -> Text {
     "fiscal year ends June 30\nevent a\nevent b\nevent c\nhold H\nhold J: lifted 2027-01-06\nrule R: keep until {rule}"
   )
   record = records.parse("record,rule,a,b,c,holds\n1,R,{cells}", policy)[0]
-  lines(record, record.holds, policy, day("2027-01-06"))[1..].join("\n")
+  lines(record, [], day("2027-01-06"))[1..].join("\n")
 }
 
 test "an earlier-of clause says which pending branches matter" {
@@ -54,6 +54,6 @@ test "nothing could come first for a record that has a disposal date" (
   record = records.parse(case.records_text(), policy)[0]
   today = day(model.text(case.today.date))
   if disposal.decide(record.rule.clause, record.dates, [], today) is :destroy(_) | :keep(_) {
-    expect not lines(record, [], policy, today).any(line => line.contains("could come first"))
+    expect not lines(record, [], today).any(line => line.contains("could come first"))
   }
 }

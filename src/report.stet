@@ -5,7 +5,7 @@ import ./coverage { UnusedHold }
 import ./disposal { Hold, Verdict }
 import ./reasoning
 import ./records { Record }
-import ./schedule { Schedule }
+import ./schedule { Notice }
 
 pub fn headline(record: Record, holds: [Hold], verdict: Verdict, today: Day) -> Text {
   outcome = match verdict {
@@ -25,8 +25,8 @@ pub fn headline(record: Record, holds: [Hold], verdict: Verdict, today: Day) -> 
 }
 
 // What goes below a headline, with a blank line after it.
-pub fn details(record: Record, holds: [Hold], policy: Schedule, today: Day) -> Text {
-  reasoning.lines(record, holds, policy, today).map(line => as_line("  {line}")).join("") + "\n"
+pub fn details(record: Record, notices: [read Notice], today: Day) -> Text {
+  reasoning.lines(record, notices, today).map(line => as_line("  {line}")).join("") + "\n"
 }
 
 pub fn warning(hold: UnusedHold) -> Text {

@@ -17,15 +17,15 @@ import ./statements { Block, Keyword, Statement, Words }
 pub data Rule { name: Text, number: Size, clause: Clause }
 pub type Rules = Names<Frozen<Rule>>
 
-// By their hold's name, and in the order of their lines.
-pub type Scopes = Map<Text, List<Scope>>
+// A hold and its scopes, in the order of their lines.
+pub data Notice { hold: Hold, scopes: List<Scope> }
 
 pub data Schedule {
   events: Names<Text> = names.declaring<Text>(:event),
   fields: Names<Field> = names.declaring<Field>(:field),
   holds: Names<Hold> = names.declaring<Hold>(:hold),
   rules: Rules = names.declaring<Frozen<Rule>>(:rule),
-  scopes: Scopes = Map(),
+  notices: List<Notice> = [],  // for the holds that have a scope, in the order of `holds`
   year_end: YearEnd? = none,
 }
 
@@ -54,8 +54,8 @@ pub fn parse(source: Str) -> Schedule {
   claim if succeeds {
     known = result.scope_vocabulary()
     (every block in statements.split(source) {
-      has_scope(result.scopes, block, result.holds, known)
-    }) and are_scopes_of(result.scopes, statements.split(source), result.holds, known)
+      has_scope(result.notices, block, result.holds, known)
+    }) and are_scopes_of(result.notices, statements.split(source), result.holds, known)
   }
 
   // It has no name that no statement declares.
@@ -65,7 +65,7 @@ pub fn parse(source: Str) -> Schedule {
   all = statements.split(source)
   var schedule = read_declarations(all)
   schedule.rules = schedule.read_rules(all)
-  schedule.scopes = schedule.read_scopes(all)
+  schedule.notices = schedule.read_scopes(all)
   schedule
 }
 
@@ -113,17 +113,28 @@ fn Schedule.read_rules(self, all: [Block]) -> Rules {
   rules
 }
 
-fn Schedule.read_scopes(self, all: [Block]) -> Scopes {
+fn Schedule.read_scopes(self, all: [Block]) -> List<Notice> {
   claim if succeeds {
     (every block in all { has_scope(result, block, @holds, @scope_vocabulary()) })
       and are_scopes_of(result, all, @holds, @scope_vocabulary())
   }
 
   vocabulary = @scope_vocabulary()
-  var by_hold = Map<Text, List<Scope>>(), found = List<Problem>()
+  var by_hold = Map<Hold, List<Scope>>(), found = List<Problem>()
   for index, block in all {
     invariant if found.is_empty() {
-      every done in all[..index] { has_scope(by_hold, done, @holds, vocabulary) }
+      every done in all[..index] {
+        done.keyword() != :scope or any hold: Hold {
+          by_hold.get(hold) is some(of_hold)
+            and any scope in of_hold { gives_scope(done, hold, scope, @holds, vocabulary) }
+        }
+      }
+    }
+
+    invariant every hold, of_hold in by_hold {
+      every scope in of_hold {
+        any done in all { gives_scope(done, hold, scope, @holds, vocabulary) }
+      }
     }
 
     if block.keyword() != :scope { continue }
@@ -137,7 +148,9 @@ fn Schedule.read_scopes(self, all: [Block]) -> Scopes {
   }
 
   problems.fail_if_any(with_hints(found, self))
-  by_hold
+  @holds.entries().filter_map(entry => {
+    Notice { hold: entry.value, scopes: try by_hold.get(entry.value) }
+  })
 }
 
 fn Schedule.add_declaration(edit self, statement: Statement) {
@@ -285,10 +298,9 @@ fn add_rule(edit rules: Rules, statement: Statement, vocabulary: grammar.Vocabul
   rules.declare(name, statement.line, Frozen.of(Rule { name, number: rules.size(), clause }))
 }
 
-// Gives the hold's name as it was declared, and the scope.
-fn Schedule.read_scope(self, statement: Statement, vocabulary: scopes.Vocabulary) -> (Text, Scope) {
+fn Schedule.read_scope(self, statement: Statement, vocabulary: scopes.Vocabulary) -> (Hold, Scope) {
   claim if succeeds {
-    @holds.meaning(statement.name())?.name == result.0
+    @holds.meaning(statement.name()) == result.0
       and result.1.line == statement.line
       and scopes.is_scope(statement.body, result.1.conditions, vocabulary)
   }
@@ -302,5 +314,5 @@ fn Schedule.read_scope(self, statement: Statement, vocabulary: scopes.Vocabulary
   }
 
   hold = @holds.find(statement.name(), line)
-  (hold.name, Scope { line, conditions: scopes.read_conditions(statement.body, vocabulary) })
+  (hold, Scope { line, conditions: scopes.read_conditions(statement.body, vocabulary) })
 }

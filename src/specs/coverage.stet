@@ -19,43 +19,41 @@ spec fn is_outside(scope: Scope, record: Record, today: Day) -> Bool {
   any condition in scope.conditions { rules_out(condition, record, today) }
 }
 
-spec fn is_declared(hold: Hold, policy: Schedule) -> Bool {
-  any key: Text { policy.holds.at_key(key) == hold }
+spec fn is_in_reach(record: Record, notice: Notice, today: Day) -> Bool {
+  any scope in notice.scopes { not is_outside(scope, record, today) }
 }
 
-// Whether the record isn't outside all the scopes of the hold that has this name.
-spec fn is_in_reach(record: Record, name: Text, policy: Schedule, today: Day) -> Bool {
-  policy.scopes.get(name) is some(of_hold)
-    and any scope in of_hold { not is_outside(scope, record, today) }
+// Whether one of the notices puts the hold on the record.
+spec fn is_put_on(hold: Hold, record: Record, notices: [Notice], today: Day) -> Bool {
+  any notice in notices { notice.hold == hold and is_in_reach(record, notice, today) }
 }
 
 pub spec fn covers(hold: Hold, record: Record, policy: Schedule, today: Day) -> Bool {
-  record.holds.has(hold)
-    or is_declared(hold, policy) and is_in_reach(record, hold.name, policy, today)
+  record.holds.has(hold) or is_put_on(hold, record, policy.notices, today)
 }
 
 // Whether the schedule has a hold of this name that's in force and covers none of the records.
 pub spec fn is_unused(name: Text, policy: Schedule, all: [Record], today: Day) -> Bool {
-  is_unnamed(name, policy, all, today)
-    and every record in all { not is_in_reach(record, name, policy, today) }
-}
-
-// Whether it has one that's in force and that no row names.
-spec fn is_unnamed(name: Text, policy: Schedule, all: [Record], today: Day) -> Bool {
-  (any key: Text {
+  any key: Text {
     policy.holds.at_key(key) is some(hold)
       and hold.name == name
       and (hold.lifted is not some(lifted) or today <= lifted)
-  })
-    and every record in all {
-      every hold in record.holds { hold.name != name }
-    }
+      and every record in all { not covers(hold, record, policy, today) }
+  }
 }
 
 // A record's holds are just those that cover it.
 pub proof fn holds_are_those_that_cover(record: Record, policy: Schedule, today: Day) {
   claim every hold: Hold {
-    holds_on(record, notices(policy), today).has(hold) == covers(hold, record, policy, today)
+    holds_on(record, notices_on(record, policy, today)).has(hold)
+      == covers(hold, record, policy, today)
+  }
+}
+
+// Whether the hold has a scope with these conditions, on whatever line.
+spec fn has_scope(policy: Schedule, hold: Hold, conditions: List<Condition>) -> Bool {
+  any notice in policy.notices {
+    notice.hold == hold and any scope in notice.scopes { identical(scope.conditions, conditions) }
   }
 }
 
@@ -95,25 +93,18 @@ pub proof fn blanks_never_escape_a_hold(
   today: Day,
 ) {
   require today < calendar.beyond, could_be(truth, record, today)
-  require is_declared(hold, policy), hold.lifted is not some(lifted) or today <= lifted
-  require policy.scopes.get(hold.name) is some(of_hold)
-    and any other in of_hold { identical(other, scope) }
+  require hold.lifted is not some(lifted) or today <= lifted
+  require has_scope(policy, hold, scope.conditions)
   require every condition in scope.conditions { meets(truth, condition) }
 
   claim disposal.decide(
     record.rule.clause,
     record.dates,
-    holds_on(record, notices(policy), today),
+    holds_on(record, notices_on(record, policy, today)),
     today,
   ) == :held
 
   holds_are_those_that_cover(record, policy, today)
-}
-
-// Whether the hold has a scope with these conditions, on whatever line.
-spec fn has_scope(policy: Schedule, name: Text, conditions: List<Condition>) -> Bool {
-  policy.scopes.get(name) is some(of_hold)
-    and any scope in of_hold { identical(scope.conditions, conditions) }
 }
 
 // Adding a scope never brings a record's disposal forward, and never changes the verdict of a
@@ -122,24 +113,24 @@ pub proof fn a_new_scope_only_delays(
   record: Record,
   before: Schedule,
   after: Schedule,
-  hold_name: Text,
+  hold: Hold,
   added: Scope,
   today: Day,
 ) {
   require today < calendar.beyond
-  require every key: Text { after.holds.at_key(key) == before.holds.at_key(key) }
-  require every name, of_hold in before.scopes {
-    every scope in of_hold { has_scope(after, name, scope.conditions) }
+  require every notice in before.notices {
+    every scope in notice.scopes { has_scope(after, notice.hold, scope.conditions) }
   }
 
-  require every name, of_hold in after.scopes {
-    every scope in of_hold {
-      has_scope(before, name, scope.conditions) or name == hold_name and identical(scope, added)
+  require every notice in after.notices {
+    every scope in notice.scopes {
+      has_scope(before, notice.hold, scope.conditions)
+        or notice.hold == hold and identical(scope, added)
     }
   }
 
-  spec fewer = holds_on(record, notices(before), today)
-  spec more = holds_on(record, notices(after), today)
+  spec fewer = holds_on(record, notices_on(record, before, today))
+  spec more = holds_on(record, notices_on(record, after, today))
   spec was = disposal.decide(record.rule.clause, record.dates, fewer, today)
   spec now = disposal.decide(record.rule.clause, record.dates, more, today)
   claim disposal.is_no_sooner(now, was)

@@ -88,10 +88,10 @@ spec fn gives_lifting(statement: Statement, lifted: calendar.Day?) -> Bool {
     and lifted == date.day_number()
 }
 
-// Whether the scope is the one that the block gives to the hold of this name.
+// Whether the scope is the one that the block gives to this hold.
 spec fn gives_scope(
   block: Block,
-  hold_name: Text,
+  hold: Hold,
   scope: Scope,
   holds: Names<Hold>,
   vocabulary: scopes.Vocabulary,
@@ -100,34 +100,33 @@ spec fn gives_scope(
 
   block is :good(statement)
     and statement.keyword == :scope
-    and holds.meaning(statement.name())?.name == hold_name
+    and holds.meaning(statement.name()) == hold
     and scope.line == statement.line
     and scopes.is_scope(statement.body, scope.conditions, vocabulary)
 }
 
 // Whether the block, if it's a scope, is among those of its hold.
 spec fn has_scope(
-  by_hold: Scopes,
+  notices: [Notice],
   block: Block,
   holds: Names<Hold>,
   vocabulary: scopes.Vocabulary,
 ) -> Bool {
-  block.keyword() != :scope or any name: Text {
-    by_hold.get(name) is some(of_hold)
-      and any scope in of_hold { gives_scope(block, name, scope, holds, vocabulary) }
+  block.keyword() != :scope or any notice in notices {
+    any scope in notice.scopes { gives_scope(block, notice.hold, scope, holds, vocabulary) }
   }
 }
 
 // Whether each scope comes from one of the statements.
 spec fn are_scopes_of(
-  by_hold: Scopes,
+  notices: [Notice],
   all: [Block],
   holds: Names<Hold>,
   vocabulary: scopes.Vocabulary,
 ) -> Bool {
-  every name, of_hold in by_hold {
-    every scope in of_hold {
-      any block in all { gives_scope(block, name, scope, holds, vocabulary) }
+  every notice in notices {
+    every scope in notice.scopes {
+      any block in all { gives_scope(block, notice.hold, scope, holds, vocabulary) }
     }
   }
 }
