@@ -83,16 +83,23 @@ pub fn Names.declare(edit self, name: Str, line: Int, take value: T) {
     other == key(name) or identical(@at_key(other), (old self).at_key(other))
   }
 
-  new_key = key(name)
-  if name.is_blank() or new_key.is_empty() {
-    fail Problem { line, message: "the {@kind.noun()} needs a name" }
-  }
-
-  if @by_key.get(new_key) is some(first) {
-    fail Problem { line, message: "the {@kind.noun()} \"{name}\" is already on line {first.line}" }
-  }
+  new_key = key_to_declare(@kind, name, line)
+  if @by_key.get(new_key) is some(first) { fail repeated(@kind, name, line, first.line) }
 
   @by_key[new_key] = Entry { name, line, value }
+}
+
+pub fn key_to_declare(kind: Kind, name: Str, line: Int) -> Text {
+  new_key = key(name)
+  if name.is_blank() or new_key.is_empty() {
+    fail Problem { line, message: "the {kind.noun()} needs a name" }
+  }
+
+  new_key
+}
+
+pub fn repeated(kind: Kind, name: Str, line: Int, first_line: Int) -> Problem {
+  Problem { line, message: "the {kind.noun()} \"{name}\" is already on line {first_line}" }
 }
 
 pub fn Names.is_empty(self) -> Bool {

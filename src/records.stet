@@ -20,17 +20,30 @@ pub data Record { id: Text, rule: Frozen<Rule>, dates: Dates, values: Values, ho
 
 type Column = fixed(FixedColumn) | event(Text) | field(Text) | comment | unnamed
 
+// The records so far, and the line of each by the key of its name. If a record had two rows, one
+// could clear it while the other had it on hold.
+type Register { records: List<Record> = [], lines: Map<Text, Int> = Map() }
+  claim are_distinct(@records)
+  claim every record in @records { @lines.has(names.key(record.id)) }
+
+fn Register.add(edit self, take record: Record, line: Int) {
+  claim if succeeds { identical(@records, old @records + [record]) }
+
+  key = names.key_to_declare(:record, record.id, line)
+  if @lines.get(key) is some(first_line) {
+    fail names.repeated(:record, record.id, line, first_line)
+  }
+
+  @lines[key] = line
+  @records.push(record)
+}
+
 pub fn parse(source: Str, policy: Schedule) -> List<Record> {
   claim if succeeds {
     any layout: Layout { is_whole_file(result, source, layout, policy) }
   }
 
-  // No record has two rows.
-  claim if succeeds {
-    every j in 0..result.size {
-      every i in 0..j { names.key(result[i].id) != names.key(result[j].id) }
-    }
-  }
+  claim if succeeds { are_distinct(result) }
 
   var found = List<Problem>()
   records = read_rows(source, policy, edit found) catch e {
@@ -47,13 +60,9 @@ fn read_rows(source: Str, policy: Schedule, edit found: List<Problem>) -> List<R
     any layout: Layout { is_whole_file(result, source, layout, policy) }
   }
 
-  claim if succeeds and found.is_empty() {
-    every j in 0..result.size {
-      every i in 0..j { names.key(result[i].id) != names.key(result[j].id) }
-    }
-  }
+  claim if succeeds { are_distinct(result) }
 
-  var reader = csv.reader(source, ','), header = List<Text>(), records = List<Record>()
+  var reader = csv.reader(source, ','), header = List<Text>()
   spec var steps = 0
   while header.is_empty() and reader.next() {
     invariant steps >= 0
@@ -67,22 +76,15 @@ fn read_rows(source: Str, policy: Schedule, edit found: List<Problem>) -> List<R
   }
 
   columns = read_header(header, reader.line, policy, edit found)
-  if not found.is_empty() { return records }
+  if not found.is_empty() { return [] }
 
-  // If a record had two rows, one could clear it while the other had it on hold.
-  var ids = names.declaring<Bool>(:record)
+  var register = Register {}
   while reader.next() {
     invariant steps >= 0
     invariant csv_rows.reading_after(source, steps) is some(file)
       and identical(file.reader, reader)
       and file.header.cells == header
-      and (not found.is_empty() or are_read_from(records, file.rows, columns, policy))
-    invariant if found.is_empty() {
-      every j in 0..records.size {
-        ids.at_key(names.key(records[j].id)) is not none
-          and every i in 0..j { names.key(records[i].id) != names.key(records[j].id) }
-      }
-    }
+      and (not found.is_empty() or are_read_from(register.records, file.rows, columns, policy))
 
     spec steps += 1
     prove csv_rows.reading_after(source, steps) is some(now)
@@ -96,33 +98,16 @@ fn read_rows(source: Str, policy: Schedule, edit found: List<Problem>) -> List<R
         }
 
     if reader.row.all(cell => cell.is_blank()) { continue }
-    record = read_record(reader.row, reader.line, columns, policy) catch problem {
+    register.add(read_record(reader.row, reader.line, columns, policy), reader.line) catch problem {
       found.push(problem)
-      continue
     }
-
-    prove is_read_from(record, reader.row, columns, policy)
-    spec earlier = ids
-    spec new_key = names.key(record.id)
-    ids.declare(record.id, reader.line, true) catch problem { found.push(problem) }
-    prove if found.is_empty() {
-      earlier.at_key(new_key) is none and ids.at_key(new_key) is not none
-    }
-
-    prove if found.is_empty() {
-      every other in records {
-        names.key(other.id) != new_key and ids.at_key(names.key(other.id)) is not none
-      }
-    }
-
-    records.push(record)
   }
 
   prove if found.is_empty() {
-    is_whole_file(records, source, Layout { steps: steps + 1, columns }, policy)
+    is_whole_file(register.records, source, Layout { steps: steps + 1, columns }, policy)
   }
 
-  records
+  register.records
 }
 
 fn read_header(

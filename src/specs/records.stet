@@ -17,6 +17,13 @@ spec fn are_read_from(records: [Record], rows: [Row], columns: [Column], policy:
     and every i, record in records { is_read_from(record, rows[i].cells, columns, policy) }
 }
 
+// Whether no record has two rows.
+spec fn are_distinct(records: [Record]) -> Bool {
+  every j in 0..records.size {
+    every i in 0..j { names.key(records[i].id) != names.key(records[j].id) }
+  }
+}
+
 // Whether each column is what its title says, none is repeated and none that's needed is missing.
 spec fn is_header_of(header: [Text], columns: [Column], policy: Schedule) -> Bool {
   header.size == columns.size
