@@ -12,8 +12,8 @@ import ./hints { with_hints }
 import ./line_breaks
 import ./names
 import ./problems { Problem }
+import ./rows { Row }
 import ./schedule { FixedColumn, Rule, Schedule }
-import ./specs/csv_rows { Row }
 
 // `holds` has just those that its row names.
 pub data Record { id: Text, rule: Frozen<Rule>, dates: Dates, values: Values, holds: List<Hold> }
@@ -62,49 +62,28 @@ fn read_rows(source: Str, policy: Schedule, edit found: List<Problem>) -> List<R
 
   claim if succeeds { are_distinct(result) }
 
-  var reader = csv.reader(source, ','), header = List<Text>()
-  spec var steps = 0
-  while header.is_empty() and reader.next() {
-    invariant steps >= 0
-    invariant csv_rows.reading_after(source, steps) is some(file)
-      and identical(file.reader, reader)
-      and file.header.cells == header
-      and file.rows.is_empty()
-
-    spec steps += 1
-    if not reader.row.all(cell => cell.is_blank()) { header = reader.row }
-  }
-
+  var reader = csv.reader(source, ',')
+  header: List<Text> = if rows.advance(edit reader) { reader.row } else { [] }
   columns = read_header(header, reader.line, policy, edit found)
   if not found.is_empty() { return [] }
 
   var register = Register {}
-  while reader.next() {
-    invariant steps >= 0
-    invariant csv_rows.reading_after(source, steps) is some(file)
-      and identical(file.reader, reader)
-      and file.header.cells == header
-      and (not found.is_empty() or are_read_from(register.records, file.rows, columns, policy))
+  spec var seen: [Row] = [Row { cells: header }]
+  while rows.advance(edit reader) {
+    // Each row so far has been seen, and each after the header has become a record.
+    invariant rows.has_read(reader, source, seen)
+    invariant seen.size > 0 and seen[0].cells == header
+    invariant if found.is_empty() { are_read_from(register.records, seen[1..], columns, policy) }
 
-    spec steps += 1
-    prove csv_rows.reading_after(source, steps) is some(now)
-      and csv_rows.reading_after(source, steps - 1) is some(before)
-      and identical(now.reader, reader)
-      and now.rows
-        == if reader.row.all(cell => cell.is_blank()) {
-          before.rows
-        } else {
-          before.rows + [Row { cells: reader.row }]
-        }
-
-    if reader.row.all(cell => cell.is_blank()) { continue }
+    spec seen = seen + [Row { cells: reader.row }]
     register.add(read_record(reader.row, reader.line, columns, policy), reader.line) catch problem {
       found.push(problem)
     }
   }
 
+  // This names the layout that the claim asks for.
   prove if found.is_empty() {
-    is_whole_file(register.records, source, Layout { steps: steps + 1, columns }, policy)
+    is_whole_file(register.records, source, Layout { rows: seen, columns }, policy)
   }
 
   register.records

@@ -1,20 +1,20 @@
 // For claims: what it means for records to be those of a file.
 part of records
 
-// How many times to ask for a row to reach the end of a file, and what its columns are.
-spec data Layout { steps: Int, columns: List<Column> }
+// A file's rows that aren't blank, of which the first is the header, and what its columns are.
+spec data Layout { rows: List<Row>, columns: List<Column> }
 
 // Whether the records are those of the file's rows, in order and to its end.
 spec fn is_whole_file(records: [Record], source: Str, layout: Layout, policy: Schedule) -> Bool {
-  csv_rows.reading_after(source, layout.steps) is some(file)
-    and file.is_done
-    and is_header_of(file.header.cells, layout.columns, policy)
-    and are_read_from(records, file.rows, layout.columns, policy)
+  rows.are_all_of(source, layout.rows)
+    and layout.rows.first() is some(header)
+    and is_header_of(header.cells, layout.columns, policy)
+    and are_read_from(records, layout.rows[1..], layout.columns, policy)
 }
 
-spec fn are_read_from(records: [Record], rows: [Row], columns: [Column], policy: Schedule) -> Bool {
-  records.size == rows.size
-    and every i, record in records { is_read_from(record, rows[i].cells, columns, policy) }
+spec fn are_read_from(records: [Record], body: [Row], columns: [Column], policy: Schedule) -> Bool {
+  records.size == body.size
+    and every i, record in records { is_read_from(record, body[i].cells, columns, policy) }
 }
 
 // Whether no record has two rows.
