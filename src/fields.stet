@@ -45,39 +45,3 @@ pub fn read_field(name: Str, take words: Words) -> Field {
   words.expect_end()
   Field { name, values }
 }
-
-// Whether each name in the cell is a declared value that's listed, and nothing else is listed.
-pub spec fn Field.lists_values(self, cell: Str, listed: [Size]) -> Bool {
-  (every name in cell.split(';') {
-    name.is_blank() or @values.meaning(name.trim()) is some(value) and listed.has(value)
-  })
-    and every value in listed {
-      any name in cell.split(';') {
-        not name.is_blank() and @values.meaning(name.trim()) == value
-      }
-    }
-}
-
-// Gives the values that a cell lists.
-pub fn Field.read_cell(self, cell: Str, line: Int) -> List<Size> {
-  claim if succeeds { @lists_values(cell, result) }
-  claim if fails problem { problem.line == line }
-
-  var listed = List<Size>()
-  parts = cell.split(';').list()
-  for index, name in parts {
-    invariant every done in parts[..index] {
-      done.is_blank() or @values.meaning(done.trim()) is some(value) and listed.has(value)
-    }
-
-    invariant every value in listed {
-      any done in parts {
-        not done.is_blank() and @values.meaning(done.trim()) == value
-      }
-    }
-
-    if not name.is_blank() { listed.push(@values.find(name.trim(), line)) }
-  }
-
-  listed
-}

@@ -61,7 +61,7 @@ fn Kind.noun(self) -> Text {
 pub data Entry<T> { name: Text, line: Int, value: T }
 
 // The declarations of one kind.
-pub type Names<T> { kind: Kind, by_key: Map<Text, Entry<T>> }
+pub type Names<T> { pub readonly kind: Kind, by_key: Map<Text, Entry<T>> }
 
 pub spec fn Names.at_key(self, wanted: Text) -> T? { @by_key.get(wanted)?.value }
 

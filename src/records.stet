@@ -4,12 +4,11 @@ part specs/records
 import csv
 import time
 import ./calendar { Span }
-import ./cells
+import ./cells { points_into }
 import ./clauses { Dates }
 import ./disposal { Hold }
 import ./fields { Values }
 import ./hints { with_hints }
-import ./line_breaks
 import ./names
 import ./problems { Problem }
 import ./rows { Row }
@@ -182,24 +181,25 @@ fn read_record(row: [Text], line: Int, columns: [Column], policy: Schedule) -> R
         match columns[i] {
           :fixed(:record) => id == text
           :fixed(:rule) => rule is none or identical(rule, policy.rules.meaning(text))
-          :fixed(:holds) => lists_holds(text, holds, policy)
+          :fixed(:holds) => gives_holds(row[i], holds, policy)
           :event(event) => gives_date(text, dates.get(event))
-          :field(field) => gives_values(text, values.get(field), field, policy)
+          :field(field) => gives_values(row[i], values.get(field), field, policy)
           :comment => true
           :unnamed => text.is_empty()
         }
       }
     }
 
-    if column is :fixed(:holds) | :field(_) { cells.expect_unbroken_names(row, index, line) }
     cell = names.tidy(row[index])
     if cell.is_empty() { continue }
     match column {
       :fixed(:record) => id = cell
       :fixed(:rule) => rule = policy.rules.find(cell, line)
-      :fixed(:holds) => holds = read_holds(cell, line, policy)
+      :fixed(:holds) => holds = without_repeats(cells.read_list(row, index, line, policy.holds))
       :event(event) => dates[event] = read_date(cell, line, event)
-      :field(field) => values[field] = policy.fields.find(field, line).read_cell(cell, line)
+      :field(field) => {
+        values[field] = cells.read_list(row, index, line, policy.fields.find(field, line).values)
+      }
       :comment => {}
       :unnamed => fail Problem { line, message: "\"{cell}\" is in a column that has no name" }
     }
@@ -214,23 +214,12 @@ fn read_record(row: [Text], line: Int, columns: [Column], policy: Schedule) -> R
   }
 }
 
-fn read_holds(cell: Str, line: Int, policy: Schedule) -> List<Hold> {
-  claim if succeeds { lists_holds(cell, result, policy) }
-  claim if fails problem { problem.line == line }
+fn without_repeats(take listed: List<Hold>) -> List<Hold> {
+  claim every hold: Hold { result.has(hold) == listed.has(hold) }
 
+  if listed.size < 2 { return listed }
   var holds = List<Hold>()
-  listed = cell.split(';').list()
-  for index, name in listed {
-    invariant every done in listed[..index] { is_among(done, holds, policy) }
-
-    // No hold is made up.
-    invariant every hold in holds {
-      any done in listed { policy.holds.meaning(done.trim()) == hold }
-    }
-
-    if not name.is_blank() { holds.push_unique(policy.holds.find(name.trim(), line)) }
-  }
-
+  for hold in take listed { holds.push_unique(hold) }
   holds
 }
 

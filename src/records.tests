@@ -191,6 +191,16 @@ test "a list is refused just if it has a line break between two words of a name"
   }
 }
 
+test "a line break inside a name is blamed before an unknown name in the same list" {
+  expect errors(rules_with_holds, "record,rule,holds\nA,Files,\"Txa; Acme,\nInc.\"")
+    == ["2: \"Acme, Inc.\" {use_semicolons}"]
+}
+
+test "an unknown name in a list is shown without its extra space" {
+  expect errors(rules_with_holds, "record,rule,holds\nA,Files,\"Tax;\n\u{a0}Old \t case \"")
+    == [`2: unknown hold "Old case"`]
+}
+
 test "a title, a record's name or its rule can still be on two lines" {
   source = "record,rule,\"last\naudit\"\n\"Box\n1\",\"Tax\nreturns\",2010"
   expect errors("event last audit\nrule Tax returns: keep until last audit", source).is_empty()

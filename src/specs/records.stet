@@ -58,21 +58,22 @@ spec fn is_read_from(record: Record, row: [Text], columns: [Column], policy: Sch
   opaque
 
   row.size == columns.size
-    and (every i, column in columns { has_cell(record, column, names.tidy(row[i]), policy) })
+    and (every i, column in columns { has_cell(record, column, row[i], policy) })
     and (every event, _ in record.dates { columns.has(:event(event)) })
     and (every field, _ in record.values { columns.has(:field(field)) })
     and (record.holds.is_empty() or columns.has(:fixed(:holds)))
 }
 
 spec fn has_cell(record: Record, column: Column, cell: Str, policy: Schedule) -> Bool {
+  text = names.tidy(cell)
   match column {
-    :fixed(:record) => record.id == cell
-    :fixed(:rule) => policy.rules.meaning(cell) is some(rule) and identical(record.rule, rule)
-    :fixed(:holds) => lists_holds(cell, record.holds, policy)
-    :event(event) => gives_date(cell, record.dates.get(event))
+    :fixed(:record) => record.id == text
+    :fixed(:rule) => policy.rules.meaning(text) is some(rule) and identical(record.rule, rule)
+    :fixed(:holds) => gives_holds(cell, record.holds, policy)
+    :event(event) => gives_date(text, record.dates.get(event))
     :field(field) => gives_values(cell, record.values.get(field), field, policy)
     :comment => true
-    :unnamed => cell.is_empty()
+    :unnamed => text.is_empty()
   }
 }
 
@@ -86,28 +87,16 @@ spec fn gives_date(cell: Str, span: Span?) -> Bool {
 
 // A field's values are the ones in its cell, each of which was declared for it.
 spec fn gives_values(cell: Str, values: List<Size>?, name: Text, policy: Schedule) -> Bool {
-  if cell.is_empty() { return values is none }
+  if names.tidy(cell).is_empty() { return values is none }
   policy.fields.meaning(name) is some(field)
     and values is some(listed)
-    and field.lists_values(cell, listed)
+    and cells.lists(cell, listed, field.values)
 }
 
-// Whether each name in the cell is one of the holds, and each of the holds is named.
-spec fn lists_holds(cell: Str, holds: [Hold], policy: Schedule) -> Bool {
-  (every name in cell.split(';') { is_among(name, holds, policy) }) and every hold in holds {
-    any name in cell.split(';') { policy.holds.meaning(name.trim()) == hold }
+spec fn gives_holds(cell: Str, holds: [Hold], policy: Schedule) -> Bool {
+  if names.tidy(cell).is_empty() {
+    holds.is_empty()
+  } else {
+    cells.lists(cell, holds, policy.holds)
   }
-}
-
-// No hold has a blank name, so a stray semicolon names none.
-spec fn is_among(name: Str, holds: [Hold], policy: Schedule) -> Bool {
-  name.is_blank() or policy.holds.meaning(name.trim()) is some(hold) and holds.has(hold)
-}
-
-// A mistake is reported on its row's first line, or where a cell with a line break starts.
-spec fn points_into(problem: Problem, row: [Text], line: Int) -> Bool {
-  problem.line == line
-    or problem.unknown is none and any i in 0..row.size {
-      line_breaks.has_line_break(row[i]) and problem.line == cells.start_line(row, i, line)
-    }
 }
