@@ -71,7 +71,6 @@ fn read_rows(source: Str, policy: Schedule, edit found: List<Problem>) -> List<R
   while rows.advance(edit reader) {
     // Each row so far has been seen, and each after the header has become a record.
     invariant rows.has_read(reader, source, seen)
-    invariant seen.size > 0 and seen[0].cells == header
     invariant if found.is_empty() { are_read_from(register.records, seen[1..], columns, policy) }
 
     spec seen = seen + [Row { cells: reader.row }]

@@ -79,7 +79,6 @@ fn read_declarations(all: [Block]) -> Schedule {
 
   var schedule = Schedule {}, found = List<Problem>()
   for index, block in all {
-    invariant schedule.has_only_names_of(all)
     invariant if found.is_empty() {
       every done in all[..index] { schedule.has_declaration(done) }
     }
@@ -100,7 +99,6 @@ fn Schedule.read_rules(self, all: [Block]) -> Rules {
   vocabulary = @vocabulary()
   var rules = names.declaring<Frozen<Rule>>(:rule), found = List<Problem>()
   for index, block in all {
-    invariant are_rules_of(rules, all)
     invariant if found.is_empty() {
       every done in all[..index] { has_rule(rules, done, vocabulary) }
     }
@@ -122,6 +120,7 @@ fn Schedule.read_scopes(self, all: [Block]) -> List<Notice> {
   vocabulary = @scope_vocabulary()
   var by_hold = Map<Hold, List<Scope>>(), found = List<Problem>()
   for index, block in all {
+    // Each scope so far is filed under its own hold.
     invariant if found.is_empty() {
       every done in all[..index] {
         done.keyword() != :scope or any hold: Hold {
@@ -131,6 +130,7 @@ fn Schedule.read_scopes(self, all: [Block]) -> List<Notice> {
       }
     }
 
+    // No scope is made up.
     invariant every hold, of_hold in by_hold {
       every scope in of_hold {
         any done in all { gives_scope(done, hold, scope, @holds, vocabulary) }

@@ -136,6 +136,7 @@ pub proof fn a_new_scope_only_delays(
   claim disposal.is_no_sooner(now, was)
   claim if is_outside(added, record, today) { now == was }
 
+  // Each hold that covered the record before still does, so it only gains holds.
   holds_are_those_that_cover(record, before, today)
   holds_are_those_that_cover(record, after, today)
   disposal.more_holds_never_hasten(record.rule.clause, record.dates, fewer, more, today)
