@@ -38,6 +38,8 @@
 
 ### Lines, rows and cells
 - In the schedule, a lone CR, a vertical tab and Unicode's line and paragraph breaks each end a line, and so a comment. So does a form feed, which doesn't add to the line numbers. All of them are line breaks in a cell too, where only an LF adds to the line numbers.
+- A schedule may start with one byte order mark, or two.
+- A title, a record's name or its rule may run over the lines of a cell.
 - Every row has as many cells as the header. A column with no title has to be empty, and counts toward the commas that could hide a row.
 - A field's cell is blank if it has only semicolons. It may list a value twice.
 
@@ -48,7 +50,7 @@
 
 ### Mistakes
 - Mistakes are reported in stages: the schedule's declarations, its rules, its scopes, the records' header, and then the rows. Each statement or row reports its first. Every mistake of a stage is listed, but only the first 100 get a "Did you mean".
-- A line is bad if it has a `#` without its spaces, even in quotes, or would continue a statement past a comment at the left margin, whether it's indented or starts with `)`. An indented line with only such a `#` and its text counts as part of the statement above. A statement's first bad line is reported in place of any mistake in its words, and for the `#` if it's bad in both ways.
+- A line is bad if it has a `#` without its spaces, even in quotes, or would continue a statement past a comment at the left margin, whether it's indented or starts with `)`. An indented line with only such a `#` and its text counts as part of the statement above. A statement's first bad line is reported in place of any mistake in its words, and for the `#` if it's bad in both ways. But a missing keyword is reported in place of a bad line with a later number.
 - A range that ends before it starts is reported on the line of its last date.
 - A cell that could hide a row is reported in place of any other mistake in its row. In the header, the other titles' mistakes are listed too.
-- A line break that's refused is reported on the line where its cell starts. Any other mistake in a row is reported on the row's first line.
+- A line break that's refused is reported on the line where its cell starts, and in place of an unknown name in that cell. Any other mistake in a row is reported on the row's first line.
